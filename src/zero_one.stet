@@ -102,7 +102,7 @@ fn input_word(block: Block, wire: Wire) -> u64 {
 
 // What the check means, one input and one wire at a time.
 
-spec fn bit_after(comparators: [Comparator], input: u64, wire: Int) -> Bool {
+pub spec fn bit_after(comparators: [Comparator], input: u64, wire: Int) -> Bool {
   last = comparators.last() else return has_bit(input, wire)
   earlier = comparators[..comparators.size - 1]
   if wire == last.low {
@@ -115,7 +115,7 @@ spec fn bit_after(comparators: [Comparator], input: u64, wire: Int) -> Bool {
 }
 
 // No one comes out before a zero.
-spec fn passes(network: Network, input: u64) -> Bool {
+pub spec fn passes(network: Network, input: u64) -> Bool {
   every wire in 1..network.hand_size {
     not bit_after(network.comparators, input, wire - 1)
       or bit_after(network.comparators, input, wire)

@@ -1,0 +1,94 @@
+// Sorts hands with a verified network, and proves the zero-one principle: a network that sorts
+// every hand of zeros and ones sorts every hand.
+import ./network { Comparator, Network, Tile, max_hand_size, tile_after }
+import ./zero_one { Verified, bit_after, passes, passes_every_input }
+
+pub fn sort(verified: Verified, edit hand: [Tile]) {
+  require hand.size == verified.network.hand_size
+  claim hand.is_sorted()
+  claim is_permutation(hand, old hand)
+  claim hand == (old hand).sorted()
+
+  spec dealt = hand
+  verified.network.run(edit hand)
+  prove every wire in 1..hand.size { hand[wire - 1] <= hand[wire] } by {
+    neighbors_in_order(verified.network, dealt, wire)
+  }
+}
+
+// The reference that a routine has to match. It has the same last claim as `sort`, so the two agree
+// on every hand.
+pub fn insertion_sort(edit hand: [Tile]) {
+  claim hand.is_sorted()
+  claim is_permutation(hand, old hand)
+  claim hand == (old hand).sorted()
+
+  for next in 0..hand.size {
+    invariant hand[..next].is_sorted() and is_permutation(hand, old hand)
+
+    var at = next
+    while at > 0 and hand[at - 1] > hand[at] {
+      invariant 0 <= at <= next and is_permutation(hand, old hand)
+      invariant every i in 0..=next {
+        every j in i..=next { j == at or hand[i] <= hand[j] }
+      }
+
+      hand.swap(at - 1, at)
+      at -= 1
+    }
+  }
+}
+
+// Suppose that two neighbors came out in the wrong order. Write a one for each tile that's at least
+// the larger of them, and a zero for the rest. Then that input would have failed the check.
+proof fn neighbors_in_order(network: Network, hand: [Tile], wire: Int) {
+  require passes_every_input(network), hand.size == network.hand_size, 1 <= wire < hand.size
+  claim tile_after(network.comparators, hand, wire - 1)
+    <= tile_after(network.comparators, hand, wire)
+
+  spec threshold = tile_after(network.comparators, hand, wire - 1)
+  spec input = at_least(hand, threshold, hand.size)
+  prove passes(network, input)
+  bits_follow_tiles(network.comparators, hand, threshold, input, wire - 1)
+  bits_follow_tiles(network.comparators, hand, threshold, input, wire)
+}
+
+// A minimum is at least the threshold if both tiles are, and a maximum if either is.
+proof fn bits_follow_tiles(
+  comparators: [Comparator],
+  hand: [Tile],
+  threshold: Tile,
+  input: u64,
+  wire: Int,
+) {
+  require 0 <= wire < hand.size
+  require every comparator in comparators { comparator.high < hand.size }
+  require every w in 0..hand.size { has_bit(input, w) == (hand[w] >= threshold) }
+  claim bit_after(comparators, input, wire) == (tile_after(comparators, hand, wire) >= threshold)
+
+  if comparators.last() is some(last) {
+    earlier = comparators[..comparators.size - 1]
+    bits_follow_tiles(earlier, hand, threshold, input, wire)
+    bits_follow_tiles(earlier, hand, threshold, input, last.low)
+    bits_follow_tiles(earlier, hand, threshold, input, last.high)
+  }
+}
+
+// The input that has a one for each of the first `count` tiles that's at least the threshold.
+spec fn at_least(hand: [Tile], threshold: Tile, count: Int) -> u64 {
+  require 0 <= count <= hand.size <= max_hand_size
+  claim result < u64(1) << count
+  claim every w in 0..count { has_bit(result, w) == (hand[w] >= threshold) }
+
+  if count == 0 { return 0 }
+  with_bit(at_least(hand, threshold, count - 1), count - 1, hand[count - 1] >= threshold)
+}
+
+spec fn with_bit(input: u64, position: Int, is_set: Bool) -> u64 {
+  require 0 <= position < max_hand_size, input < u64(1) << position
+  claim result < u64(1) << (position + 1)
+  claim has_bit(result, position) == is_set
+  claim every w in 0..max_hand_size { w == position or has_bit(result, w) == has_bit(input, w) }
+
+  if is_set { input | (u64(1) << position) } else { input }
+}
