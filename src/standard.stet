@@ -24,5 +24,7 @@ pub fn pairwise(hand_size: HandSize) -> Network {
   comparators = pairs
     .filter(((_, high)) => high < hand_size)
     .map(((low, high)) => Comparator { low: Wire(low), high: Wire(high) })
+
+  // allow(slow-guard): the wires are checked just once for each search.
   Network { hand_size, comparators }
 }
