@@ -4,20 +4,43 @@ import cli
 import io
 import system
 import ./hands
-import ./network { Network, Tile }
+import ./network { HandSize, Network, Tile }
 import ./routine
+import ./search { Budget }
 import ./sorting
 import ./zero_one { Verified }
 
 // Finds short sorting networks for hands of up to 16 tiles, and writes them as C.
 type Command =
-  | check(routine: cli.File)  // run a routine on every hand of zeros and ones
-  | sort(routine: cli.File)   // sort the hands on standard input, one to a line
+  | search(size: HandSize, SearchOptions)  // print the shortest routine that a search finds
+  | check(routine: cli.File)               // run a routine on every hand of zeros and ones
+  | sort(routine: cli.File)                // sort the hands on standard input, one to a line
+
+data SearchOptions {
+  budget: Budget = 1_000_000,  // how many candidates to try
+  seed: u64 = 1,               // chooses the mutations
+}
 
 Command is cli.Cli
+SearchOptions is cli.Cli
 
 // A routine or a hand that's wrong.
 type Rejected { message: Text }
+
+fn print_shortest(hand_size: HandSize, options: SearchOptions) {
+  // All that's printed is a routine from `emit`, which takes only a verified network.
+  claim before io.write_stdout(bytes) {
+    any routine.emit(_, _) returned text { bytes == text.bytes }
+  }
+
+  claim never uses Stdout except [io.write_stdout]
+
+  found = search.search(hand_size, options.budget, options.seed)
+  verified = zero_one.verify(found) catch e { panic("the search's winner is wrong: {e}") }
+  summary = "{describe(verified.network)}: the shortest found with seed {options.seed} and budget {options.budget}"
+  io.write_stdout(routine.emit(verified, "{summary}."))
+  io.print_error(summary)
+}
 
 // Every command that uses a routine checks it first, since its file may have been edited.
 fn load(file: cli.File) -> Verified {
@@ -58,6 +81,7 @@ fn describe(network: Network) -> Text {
 
 fn run(command: Command) {
   match command {
+    :search(hand_size, options) => print_shortest(hand_size, options)
     :check(file) => check(file)
     :sort(file) => sort(file)
   }

@@ -56,3 +56,35 @@ test "sort stops at a bad hand, after printing those before it" with scenarios {
     }
   })
 }
+
+test "search prints a routine that check accepts and sort can run" with scenarios {
+  with_tool(() => {
+    found = run_command("search 9 --budget 5000 --seed 3")
+    summary = "9 tiles, 25 comparators: the shortest found with seed 3 and budget 5000"
+    expect found.exit_code == 0 and found.stderr == "{summary}\n"
+    expect found.stdout.starts_with("// {summary}.\n")
+    expect run_command("search 9 --budget 5000 --seed 3") == found
+
+    write_file("nine.h", found.stdout)
+    expect run_command("check nine.h").stdout
+      == "9 tiles, 25 comparators: sorts all 512 hands of zeros and ones\n"
+    expect run_command("sort nine.h", input: "9 8 7 7 5 4 255 2 0").stdout
+      == "0 2 4 5 7 7 8 9 255\n"
+  })
+}
+
+test "a hand of one tile needs no steps" with scenarios {
+  with_tool(() => {
+    write_file("one.h", run_command("search 1").stdout)
+    expect run_command("check one.h").stdout
+      == "1 tile, 0 comparators: sorts all 2 hands of zeros and ones\n"
+  })
+}
+
+test "a wrong command line prints no routine" with scenarios {
+  arguments = each("", "0", "17", "x", "4 --budget -1", "4 --seed -1", "4 --budget 1e99")
+  with_tool(() => {
+    result = run_command("search {arguments}")
+    expect result.exit_code == 2 and result.stdout == ""
+  })
+}
