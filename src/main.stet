@@ -8,6 +8,7 @@ import ./network { HandSize, Network, Tile }
 import ./routine
 import ./search { Budget }
 import ./sorting
+import ./trial { HandCount }
 import ./zero_one { Verified }
 
 // Finds short sorting networks for hands of up to 16 tiles, and writes them as C.
@@ -15,14 +16,22 @@ type Command =
   | search(size: HandSize, SearchOptions)  // print the shortest routine that a search finds
   | check(routine: cli.File)               // run a routine on every hand of zeros and ones
   | sort(routine: cli.File)                // sort the hands on standard input, one to a line
+  // compare a routine with insertion sort on made-up hands
+  | trial(routine: cli.File, TrialOptions)
 
 data SearchOptions {
   budget: Budget = 1_000_000,  // how many candidates to try
   seed: u64 = 1,               // chooses the mutations
 }
 
+data TrialOptions {
+  hands: HandCount = 1_000_000,  // how many hands to deal
+  seed: u64 = 1,                 // chooses the hands
+}
+
 Command is cli.Cli
 SearchOptions is cli.Cli
+TrialOptions is cli.Cli
 
 // A routine or a hand that's wrong.
 type Rejected { message: Text }
@@ -74,6 +83,17 @@ fn sort(file: cli.File) {
   })
 }
 
+fn run_trial(file: cli.File, options: TrialOptions) {
+  network = load(file).network
+  tally = trial.compare(network, options.hands, options.seed) catch e {
+    panic("a verified routine is wrong: {e}")
+  }
+
+  counts =
+    "{tally.hands.with_commas()} dealt, {tally.with_duplicates.with_commas()} with duplicates"
+  Console.print("{describe(network)}: matches insertion sort on every hand ({counts})")
+}
+
 fn describe(network: Network) -> Text {
   tiles = network.hand_size.with_noun("tile", "tiles")
   "{tiles}, {network.comparators.size.with_noun("comparator", "comparators")}"
@@ -84,6 +104,7 @@ fn run(command: Command) {
     :search(hand_size, options) => print_shortest(hand_size, options)
     :check(file) => check(file)
     :sort(file) => sort(file)
+    :trial(file, options) => run_trial(file, options)
   }
 }
 

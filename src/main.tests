@@ -29,7 +29,7 @@ test "check accepts a routine that sorts" with scenarios {
 }
 
 test "a routine that's wrong, malformed or missing is never used" with scenarios {
-  command = each("check", "sort")
+  command = each("check", "sort", "trial")
   with_tool(() => {
     write_file("notes", "// Hello.\nhello\n")
     expect run_command("{command} wrong.h") == rejected("wrong.h: it doesn't sort the hand 1 0 0")
@@ -86,5 +86,17 @@ test "a wrong command line prints no routine" with scenarios {
   with_tool(() => {
     result = run_command("search {arguments}")
     expect result.exit_code == 2 and result.stdout == ""
+  })
+}
+
+test "trial reports how many hands it compared" with scenarios {
+  with_tool(() => {
+    tally = trial.compare(standard.pairwise(3), 1500, 8)
+    counts = "1,500 dealt, {tally.with_duplicates} with duplicates"
+    expect run_command("trial three.h --hands 1500 --seed 8") == CommandResult {
+      stdout: "3 tiles, 3 comparators: matches insertion sort on every hand ({counts})\n",
+    }
+
+    expect run_command("trial three.h --hands -1").exit_code == 2
   })
 }
