@@ -1,13 +1,27 @@
 #!/bin/sh
-# Runs the built program, $PROGRAM, in an empty folder.
+# Runs the built program, $PROGRAM, at its real size. It starts in an empty folder.
 set -eu
 
-cat > two.h <<'END'
-#define TILE_MIN(a, b) ((a) < (b) ? (a) : (b))
-#define TILE_MAX(a, b) ((a) > (b) ? (a) : (b))
-static inline void sort_hand_2(unsigned char *h) {
-  { unsigned char t = TILE_MIN(h[0], h[1]); h[1] = TILE_MAX(h[0], h[1]); h[0] = t; }
-}
-END
-"$PROGRAM" check two.h
-test "$(echo 9 4 | "$PROGRAM" sort two.h)" = "4 9"
+# The default search matches the shortest networks known, and each routine sorts a million hands.
+size=0
+for known in 0 1 3 5 9 12 16 19 25 29 35 39 45 51 56 60; do
+  size=$((size + 1))
+  timeout 20 "$PROGRAM" search $size > $size.h
+  test "$(grep -c 'h\[.*= t;' $size.h)" = $known
+  "$PROGRAM" check $size.h
+  timeout 20 "$PROGRAM" trial $size.h > report
+  grep -F 'matches insertion sort on every hand (1,000,000 dealt' report
+done
+
+# A seed gives the same routine on every run, on every machine, and on any number of cores.
+"$PROGRAM" search 16 | cmp - 16.h
+test "$(cksum < 16.h)" = "4229451120 5452"
+if command -v taskset > /dev/null; then
+  core=$(taskset -cp $$ | sed 's/.*: //; s/[-,].*//')
+  taskset -c "$core" "$PROGRAM" search 16 | cmp - 16.h
+fi
+
+# A million hands go through a pipe.
+yes '9 255 9 0 12 11 10 8 7 6 5 4 3 2 1 0' | head -n 1000000 | timeout 20 "$PROGRAM" sort 16.h > sorted
+test "$(wc -l < sorted)" -eq 1000000
+test "$(uniq sorted)" = '0 0 1 2 3 4 5 6 7 8 9 9 10 11 12 255'

@@ -1,0 +1,57 @@
+#!/bin/sh
+# Has a C compiler read the routines, as a simulator's would, and tests the code that it makes.
+set -eu
+
+if ! command -v cc > /dev/null; then
+  echo "there's no C compiler" > "$SKIP_FILE"
+  exit 0
+fi
+
+# All sixteen routines go in one file, which also shows that they can be included together.
+for size in $(seq 1 16); do
+  "$PROGRAM" search "$size" --budget 50000 --seed "$size" > "$size.h"
+  echo "#include \"$size.h\""
+  echo "void sort_$size(unsigned char *h) { sort_hand_$size(h); }"
+done > routines.c
+
+cat > compare.c <<'END'
+#include <stdlib.h>
+#include <string.h>
+
+void SORT(unsigned char *h);
+
+static void insertion_sort(unsigned char *h) {
+  for (int next = 1; next < SIZE; next++) {
+    unsigned char tile = h[next];
+    int at = next;
+    for (; at > 0 && h[at - 1] > tile; at--) h[at] = h[at - 1];
+    h[at] = tile;
+  }
+}
+
+// Tries every zero-one input, and then random hands, half of them with many ties. The byte after
+// the hand has to be left alone.
+int main(void) {
+  for (int n = 0; n < 200000; n++) {
+    unsigned char hand[SIZE + 1] = {0}, expected[SIZE + 1];
+    for (int i = 0; i < SIZE; i++) hand[i] = n < 1 << SIZE ? n >> i & 1 : rand() % (n % 2 ? 256 : 5);
+    memcpy(expected, hand, sizeof hand);
+    SORT(hand);
+    insertion_sort(expected);
+    if (memcmp(hand, expected, sizeof hand) != 0) return 1;
+  }
+  return 0;
+}
+END
+
+cc -std=c99 -O2 -Wall -Werror -S routines.c
+for size in $(seq 1 16); do
+  cc -std=c99 -O2 -DSIZE="$size" -DSORT="sort_$size" compare.c routines.s -o compare
+  ./compare
+done
+
+# The machine code has no conditional jump, as x86-64 and arm64 spell them.
+if grep -E '^[[:space:]]+(j[^m][a-z]*|b\.?(eq|ne|hi|ls|cs|cc|hs|lo|gt|ge|lt|le)|[ct]bn?z)[[:space:]]' routines.s; then
+  echo "a routine was compiled with a branch"
+  exit 1
+fi
