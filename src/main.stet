@@ -60,7 +60,7 @@ fn load(file: cli.File) -> Verified {
 fn check(file: cli.File) {
   network = load(file).network
   inputs = (1 << network.hand_size).with_commas()
-  Console.print("{describe(network)}: sorts all {inputs} hands of zeros and ones")
+  io.write_stdout("{describe(network)}: sorts all {inputs} hands of zeros and ones\n")
 }
 
 fn sort(file: cli.File) {
@@ -91,7 +91,7 @@ fn run_trial(file: cli.File, options: TrialOptions) {
 
   counts =
     "{tally.hands.with_commas()} dealt, {tally.with_duplicates.with_commas()} with duplicates"
-  Console.print("{describe(network)}: matches insertion sort on every hand ({counts})")
+  io.write_stdout("{describe(network)}: matches insertion sort on every hand ({counts})\n")
 }
 
 fn describe(network: Network) -> Text {

@@ -25,3 +25,12 @@ fi
 yes '9 255 9 0 12 11 10 8 7 6 5 4 3 2 1 0' | head -n 1000000 | timeout 20 "$PROGRAM" sort 16.h > sorted
 test "$(wc -l < sorted)" -eq 1000000
 test "$(uniq sorted)" = '0 0 1 2 3 4 5 6 7 8 9 9 10 11 12 255'
+
+# Output that's lost is reported, with the exit code for a file that can't be written.
+if [ -w /dev/full ]; then
+  for command in 'search 4' 'check 1.h' 'sort 1.h' 'trial 1.h'; do
+    code=0
+    echo 7 | "$PROGRAM" $command > /dev/full || code=$?
+    test $code = 2
+  done
+fi
