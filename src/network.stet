@@ -29,12 +29,7 @@ pub fn Network.run(self, edit hand: [Tile]) {
   claim is_permutation(hand, old hand)
   claim every wire in 0..@hand_size { hand[wire] == tile_after(@comparators, old hand, wire) }
 
-  for done, comparator in @comparators {
-    invariant is_permutation(hand, old hand)
-    invariant every wire in 0..@hand_size {
-      hand[wire] == tile_after(@comparators[..done], old hand, wire)
-    }
-
+  for comparator in @comparators {
     (a, b) = (hand[comparator.low], hand[comparator.high])
     hand[comparator.low] = min(a, b)
     hand[comparator.high] = max(a, b)

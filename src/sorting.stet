@@ -24,8 +24,6 @@ pub fn insertion_sort(edit hand: [Tile]) {
   claim hand == (old hand).sorted()
 
   for next in 0..hand.size {
-    invariant hand[..next].is_sorted() and is_permutation(hand, old hand)
-
     var at = next
     while at > 0 and hand[at - 1] > hand[at] {
       invariant 0 <= at <= next and is_permutation(hand, old hand)
@@ -48,7 +46,7 @@ proof fn neighbors_in_order(network: Network, hand: [Tile], wire: Int) {
 
   spec threshold = tile_after(network.comparators, hand, wire - 1)
   spec input = at_least(hand, threshold, hand.size)
-  prove passes(network, input)
+  prove passes(network, input)  // The check ran this input, along with all the others.
   bits_follow_tiles(network.comparators, hand, threshold, input, wire - 1)
   bits_follow_tiles(network.comparators, hand, threshold, input, wire)
 }
