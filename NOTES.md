@@ -12,3 +12,15 @@
 5. The same size, seed and budget always give me the same network, on any number of cores.
 6. I never get a longer network than the standard one, or a longer one for a larger budget.
 7. Tens of thousands of candidates and a million hands take seconds.
+
+## Other rules
+- A hand size of 0 is refused. A size of 1 gives a function with no steps.
+- A budget of 0 gives the standard network. A candidate counts against the budget whether it's kept
+  or dropped, and the whole budget is spent even where nothing shorter exists.
+- Shorter means fewer comparators. The number of layers isn't considered.
+- A routine that's read back may differ from a printed one only in its steps, `//` comments, blank
+  lines and the space around lines. Each step names the lower position first. A comment with a
+  backslash, `??/` or a carriage return inside it is refused, since C could read it differently.
+- `sort` stops at the first line that isn't a whole hand, even a blank one, after printing the
+  hands before it.
+- A seed gives the same network on every machine, for as long as the search itself isn't changed.
