@@ -1,5 +1,6 @@
 // Helpers that several modules' tests share.
-import ./network { Comparator, HandSize, Network, Wire }
+import random { Rng }
+import ./network { Comparator, HandSize, Network, Tile, Wire }
 
 // Builds a network from any pairs of numbers, by folding them onto the hand's wires.
 pub fn network_of(hand_size: HandSize, pairs: [(u8, u8)]) -> Network {
@@ -10,4 +11,24 @@ pub fn network_of(hand_size: HandSize, pairs: [(u8, u8)]) -> Network {
   }
 
   Network { hand_size, comparators }
+}
+
+// Returns a generator whose next 64 bits are these, by undoing xoshiro256**'s scrambler.
+pub fn rng_about_to_draw(bits: u64) -> Rng {
+  word = (bits *% 0x8e38_e38e_38e3_8e39).rotate_right(7) *% 0xcccc_cccc_cccc_cccd
+  rng = Rng.from_stand_in((0x9e37_79b9_7f4a_7c15, word, 0xbf58_476d_1ce4_e5b9, 77))
+  rng else panic("the state isn't all zeros")
+}
+
+// Returns the least draw that `Rng.below(bound)` scales to this number. It's often rejected.
+pub fn least_draw_for(number: Int, bound: Int) -> u64 {
+  (quotient, remainder) = u64(number).div_wide(0, u64(bound))
+  quotient + u64(remainder > 0)
+}
+
+// The plain way to deal, which draws a hand at random and moves it to the front of the pool.
+pub fn plain_deal(edit pool: [Tile], hand_size: Size, edit rng: Rng) {
+  for position in 0..hand_size {
+    pool.swap(position, position + rng.below(pool.size - position))
+  }
 }

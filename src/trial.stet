@@ -1,22 +1,19 @@
 // Deals made-up hands, and compares a network with insertion sort on each.
+import masks
 import parallel
 import random { Rng }
+import ./columns { Column, column_count }
+import ./dealing { Tables, table_count, turns_per_deal }
 import ./hands
 import ./network { Network, Tile }
-import ./sorting
 
 pub type HandCount = Int where it >= 0
 
-// A tile is 16 times its color plus its rank, so hands sort by color, and then by rank.
-const colors = 4
-const ranks = 13
-const joker: Tile = 16 * colors
-
-// A rummy set has two of each tile, 106 in all.
-const tile_set: List<Tile> = make_tile_set()
-
 // Each run of this many hands has its own random numbers, so the cores can share the runs.
 const hands_per_run = 10_000
+
+// A group of runs is dealt side by side, one at each table.
+const hands_per_group = hands_per_run * table_count
 const parallel_parts = 64
 
 // The failure of a network that orders this hand differently from insertion sort.
@@ -35,13 +32,13 @@ pub data Tally { hands: Int = 0, with_duplicates: Int = 0 }
 // Fails with the first hand on which the two differ.
 pub fn compare(network: Network, hand_count: HandCount, seed: u64) -> Tally {
   parallel.fold(
-    hand_count.ceil_div(hands_per_run),
+    hand_count.ceil_div(hands_per_group),
     parallel_parts,
     Tally {},
-    (edit tally, run) => {
-      count = min(hand_count - run * hands_per_run, hands_per_run)
-      var rng = random.stream(seed, run)
-      tally.add(compare_run(network, count, edit rng))
+    (edit tally, group) => {
+      count = min(hand_count - group * hands_per_group, hands_per_group)
+      rngs = List.filled_by(table_count, table => random.stream(seed, group * table_count + table))
+      tally.add(compare_group(network, count, rngs))
     },
     (edit tally, take later) => tally.add(later),
   )
@@ -52,44 +49,44 @@ fn Tally.add(edit self, other: Tally) {
   @with_duplicates += other.with_duplicates
 }
 
-fn compare_run(network: Network, hand_count: HandCount, edit rng: Rng) -> Tally {
+// The group's hands are numbered through the first table's run, then the second's, and so on.
+fn compare_group(network: Network, hand_count: HandCount, rngs: [Rng]) -> Tally {
   size = network.hand_size
-  var pool = copy tile_set, tally = Tally {}
-  var by_network = List.filled(size, Tile(0)), by_insertion = List.filled(size, Tile(0))
-  for _ in 0..hand_count {
-    deal(edit pool, size, edit rng)
-    by_network.copy_from(pool[..size])
-    by_insertion.copy_from(pool[..size])
-    network.run(edit by_network)
-    sorting.insertion_sort(edit by_insertion)
-    if by_network != by_insertion { fail Mismatch { hand: pool[..size] } }
+  var tables = Tables.new(size, rngs), dealt = columns.empty(), tally = Tally {}
+  var first_wrong: Mismatch? = none, first_wrong_number = hand_count
+  for first_turn in 0..min(hand_count, hands_per_run) by turns_per_deal {
+    tables.deal(edit dealt)
+    var by_network = copy dealt, by_insertion = copy dealt
+    columns.run(network, edit by_network)
+    columns.insertion_sort(edit by_insertion, size)
 
-    tally.add(Tally { hands: 1, with_duplicates: Int(has_duplicates(by_network)) })
+    wanted = columns_before(hand_count, first_turn)
+    tally.add(Tally {
+      hands: wanted.count_ones(),
+      with_duplicates: (columns.repeats(by_network, size) & wanted).count_ones(),
+    })
+
+    wrong = columns.differences(by_network, by_insertion, size)
+    if wrong == 0 { continue }
+    for column in 0..column_count {
+      number = hand_number(first_turn, column)
+      if ((wrong >> column) & 1) == 1 and number < first_wrong_number {
+        first_wrong = Mismatch { hand: columns.hand_in(dealt, column, size) }
+        first_wrong_number = number
+      }
+    }
   }
 
+  if first_wrong is some(mismatch) { fail mismatch }
   tally
 }
 
-// Draws a hand at random, and moves it to the front of the pool.
-fn deal(edit pool: [Tile], hand_size: Size, edit rng: Rng) {
-  for position in 0..hand_size {
-    pool.swap(position, position + rng.below(pool.size - position))
-  }
+fn hand_number(first_turn: Int, column: Column) -> Int {
+  column % table_count * hands_per_run + first_turn + column / table_count
 }
 
-fn has_duplicates(sorted_hand: [Tile]) -> Bool {
-  for position in 1..sorted_hand.size {
-    if sorted_hand[position - 1] == sorted_hand[position] { return true }
-  }
-
-  false
-}
-
-fn make_tile_set() -> List<Tile> {
-  var tiles: List<Tile> = [joker]
-  for color in 0..colors {
-    for rank in 1..=ranks { tiles.push(Tile(16 * color + rank)) }
-  }
-
-  tiles + tiles
+// Returns a bit for each column of a deal, which is set if its hand's number is below the count.
+fn columns_before(hand_count: HandCount, first_turn: Int) -> u64 {
+  if hand_count == hands_per_group { return u64.max_value() }
+  masks.bitmask_x64(column => hand_number(first_turn, column) < hand_count)
 }

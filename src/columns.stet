@@ -1,0 +1,71 @@
+// Many hands side by side, so that one vector instruction takes a step in all of them.
+import masks
+import ./network { HandSize, Network, Tile, Wire, max_hand_size }
+
+pub const column_count = 64
+
+pub type Column = Int where 0 <= it < column_count
+
+// The tile that each hand has on one wire.
+pub type Row = [Tile; column_count]
+
+// Each column is a hand. Rows past the end of the hands are left alone.
+pub type Columns = [Row; max_hand_size]
+
+pub fn empty() -> Columns { [[0; column_count]; max_hand_size] }
+
+pub fn hand_in(columns: Columns, column: Column, hand_size: HandSize) -> List<Tile> {
+  List.filled_by(hand_size, wire => columns[wire][column])
+}
+
+// Does what `Network.run` does, to every hand.
+pub simd fn run(network: Network, edit columns: Columns) {
+  for comparator in network.comparators {
+    (low, high) = (load(columns[comparator.low]), load(columns[comparator.high]))
+    for k in 0..column_count { columns[comparator.low][k] = min(low[k], high[k]) }
+    for k in 0..column_count { columns[comparator.high][k] = max(low[k], high[k]) }
+  }
+}
+
+// Each tile sinks past the larger ones before it. In a hand where it has already come to rest, the
+// remaining steps change nothing.
+pub simd fn insertion_sort(edit columns: Columns, hand_size: HandSize) {
+  // These loops have fixed bounds, so they're unrolled and the rows stay in registers.
+  var rows = columns
+  for next in 1..max_hand_size {
+    if next < hand_size {
+      for at in reverse 0..next {
+        for k in 0..column_count {
+          (a, b) = (rows[at][k], rows[at + 1][k])
+          (rows[at][k], rows[at + 1][k]) = (min(a, b), max(a, b))
+        }
+      }
+    }
+  }
+
+  columns = rows
+}
+
+// Returns a bit for each column, which is set if the two have different hands there.
+pub simd fn differences(a: Columns, b: Columns, hand_size: HandSize) -> u64 {
+  var found: u64 = 0
+  for wire in 0..hand_size { found |= masks.bitmask_x64(k => a[wire][k] != b[wire][k]) }
+  found
+}
+
+// Returns a bit for each column, which is set if its hand has two equal tiles in a row.
+pub simd fn repeats(columns: Columns, hand_size: HandSize) -> u64 {
+  var found: u64 = 0
+  for wire in 1..hand_size {
+    found |= masks.bitmask_x64(k => columns[wire - 1][k] == columns[wire][k])
+  }
+
+  found
+}
+
+// Copies a row into registers. A plain copy would be read from memory again at each use.
+inline fn load(row: Row) -> Row {
+  var loaded: Row = [0; column_count]
+  for k in 0..column_count { loaded[k] = row[k] }
+  loaded
+}
