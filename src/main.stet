@@ -1,13 +1,14 @@
 // The sortnet command. It exits with 1 if a routine or a hand is wrong, and with 2 for a wrong
 // command line, or a file that can't be read or written.
 import cli
+import cores
 import io
 import system
-import ./hands
-import ./network { HandSize, Network, Tile }
+import ./lines
+import ./network { HandSize, Network }
+import ./pieces { Pieces, SpareBuffers, Spares }
 import ./routine
 import ./search { Budget }
-import ./sorting
 import ./trial { HandCount }
 import ./zero_one { Verified }
 
@@ -63,24 +64,37 @@ fn check(file: cli.File) {
   io.write_stdout("{describe(network)}: sorts all {inputs} hands of zeros and ones\n")
 }
 
+// Reading, sorting and printing overlap, since each piece of the input goes to whichever core is
+// free.
 fn sort(file: cli.File) {
   verified = load(file)
-  var hand = List.filled(verified.network.hand_size, Tile(0)), output = "", line_number = 0
-  io.with_stdout(add => {
-    io.each_stdin_line(line => {
-      line_number += 1
-      if not hands.parse(line, edit hand) {
-        tiles = hand.size.with_noun("tile", "tiles")
-        fail Rejected { message: "input line {line_number}: expected {tiles} from 0 to 255" }
-      }
+  with Spares = SpareBuffers.new() {
+    _ = cores.fold_stream(
+      Pieces.new(),
+      Pieces.next,
+      :in_order,
+      0,
+      (take piece) => {
+        sorted = lines.sort(verified, edit piece.buffer[..piece.size])
+        (take piece.buffer, sorted)
+      },
+      (edit hand_count, take done) => {
+        (buffer, sorted) = take done
+        hand_count += sorted.hands
+        io.with_stdout(add => {
+          add(buffer[..sorted.size])
+          if sorted.stopped { fail bad_hand(hand_count + 1, verified.network.hand_size) }
+        })
 
-      sorting.sort(verified, edit hand)
-      output.clear()
-      hands.format(hand, edit output)
-      output.push('\n')
-      add(output)
-    })
-  })
+        Spares.give_back(buffer)
+      },
+    )
+  }
+}
+
+fn bad_hand(line_number: Int, hand_size: HandSize) -> Rejected {
+  tiles = hand_size.with_noun("tile", "tiles")
+  Rejected { message: "input line {line_number}: expected {tiles} from 0 to 255" }
 }
 
 fn run_trial(file: cli.File, options: TrialOptions) {

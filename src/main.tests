@@ -57,6 +57,31 @@ test "sort stops at a bad hand, after printing those before it" with scenarios {
   })
 }
 
+test "sort skips a byte-order mark, but only at the start" with scenarios {
+  with_tool(() => {
+    expect run_command("sort three.h", input: "\u{feff}3 2 1\n\u{feff}6 5 4\n") == CommandResult {
+      ..rejected("input line 2: expected 3 tiles from 0 to 255"),
+      stdout: "1 2 3\n",
+    }
+  })
+}
+
+test "sort keeps its lines in order, and counts them, across pieces" with scenarios {
+  // The long line is larger than a piece.
+  var input = "9{" ".repeat(300_000)}8 7\n", output = "7 8 9\n"
+  for number in 0..30_000 {
+    input.add("255 {number % 251} 0\n")
+    output.add("0 {number % 251} 255\n")
+  }
+
+  with_tool(() => {
+    expect run_command("sort three.h", input: "{input}oops\n{input}") == CommandResult {
+      ..rejected("input line 30002: expected 3 tiles from 0 to 255"),
+      stdout: output,
+    }
+  })
+}
+
 test "search prints a routine that check accepts and sort can run" with scenarios {
   with_tool(() => {
     found = run_command("search 9 --budget 5000 --seed 3")

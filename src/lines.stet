@@ -1,0 +1,159 @@
+// Sorts hands that are given as lines of text, many at a time.
+must only panic explicitly
+
+import hint
+import masks
+import cpu/simd512
+import ./columns { Column, Columns, column_count }
+import ./hands
+import ./network { HandSize, Tile, max_hand_size }
+import ./zero_one { Verified }
+
+// The longest line that's printed has three digits and a separator for each tile.
+const window_size = 4 * max_hand_size
+
+// A tile that starts at the end of a window has two more digits after it.
+const window_reach = window_size + 2
+
+// A tile's digits and then a space, with the first byte lowest.
+data Spelling { bytes: u32, size: u32 where it <= 4 }
+
+// What a digit is worth in those places. Hundreds that don't fit in a tile are never used.
+const tens: [u8; 16] = [0, 10, 20, 30, 40, 50, 60, 70, 80, 90, 0, 0, 0, 0, 0, 0]
+const hundreds: [u8; 16] = [0, 100, 200, 0, 0, 0, 0, 0, 0, 0, 0, 0, 0, 0, 0, 0]
+const spellings: [Spelling; 256] = make_spellings()
+
+// The hands take up `size` bytes. If it's `stopped`, the line after them isn't a hand.
+pub data Sorted { hands: Size, size: Size, stopped: Bool }
+
+// Overwrites the start of the text with its hands in order, as far as the first line that isn't a
+// hand or has no newline. A hand is never printed longer than it was given, so the output can't
+// catch up with the input.
+pub fn sort(verified: Verified, edit text: [u8]) -> Sorted {
+  hand_size = verified.network.hand_size
+  var tiles = columns.empty(), printed = [u8(0); column_count * window_size]
+  var read_to: Size = 0, written_to: Size = 0, hand_count: Size = 0
+  loop {
+    (count, end) = read_hands(text, read_to, hand_size, edit tiles)
+    columns.run(verified.network, edit tiles)
+    size = print_hands(tiles, count, hand_size, edit printed)
+    text[written_to..written_to + size].copy_from(printed[..size])
+    (read_to, written_to, hand_count) = (end, written_to + size, hand_count + count)
+    if count < column_count { break }
+  }
+
+  Sorted { hands: hand_count, size: written_to, stopped: read_to < text.size }
+}
+
+// Fills the columns, unless it comes to the end or to a line that isn't a hand. Returns the number
+// of hands, and where they end.
+simd fn read_hands(
+  text: [u8],
+  from: Size,
+  hand_size: HandSize,
+  edit tiles: Columns,
+) -> (Size, Size) {
+  simd512.enable()
+  var at = from, numbers = [u8(0); window_size + 1]
+  for column in 0..column_count {
+    if text.slice(at, at + window_reach) is some(window)
+        and read_usual_line(window, hand_size, column, edit numbers, edit tiles) is some(size) {
+      at += size
+    } else {
+      at += read_any_line(text[at..], hand_size, column, edit tiles) else return (column, at)
+    }
+  }
+
+  (column_count, at)
+}
+
+// Reads a line that fits in the window and has no tile of over three digits, and returns its size.
+// It returns none for any other line, which may still be a hand. `numbers` is scratch space.
+inline fn read_usual_line(
+  window: [u8],
+  hand_size: HandSize,
+  column: Column,
+  edit numbers: [u8; window_size + 1],
+  edit tiles: Columns,
+) -> Size? {
+  require window.size == window_reach
+
+  newlines = masks.bitmask_x64(k => window[k] == '\n')
+  line = ~newlines & (newlines -% 1)
+  digits = masks.bitmask_x64(k => window[k] -% '0' < 10) & line
+  spaces = masks.bitmask_x64(k => (window[k] == ' ') | (window[k] == '\t') | (window[k] == '\r'))
+
+  // Each byte gets the number that would start there, and is marked if three digits would overflow.
+  // Where no number starts, these are nonsense that nothing reads.
+  var too_large: u64 = 0
+  for k in 0..window_size {
+    (first, second, third) = (window[k] -% '0', window[k + 1] -% '0', window[k + 2] -% '0')
+    of_two = tens[Int(first & 15)] +% second
+    of_three = hundreds[Int(first & 15)] +% tens[Int(second & 15)] +% third
+    numbers[k] = if second > 9 { first } else if third > 9 { of_two } else { of_three }
+    too_large |= if of_two > (if third > 5 { u8(24) } else { 25 }) { u64(1) << k } else { 0 }
+  }
+
+  var starts = digits & ~(digits <<% 1)
+  three_digits = digits & (digits >> 1) & (digits >> 2)
+  unusual = (line & ~digits & ~spaces) | (three_digits & (too_large | (digits >> 3)))
+  if newlines == 0 or unusual != 0 or starts.count_ones() != hand_size { return none }
+
+  // With a fixed bound, the loop is unrolled.
+  for wire in 0..max_hand_size {
+    if wire < hand_size {
+      tiles[wire][column] = numbers[masks.first_set_bit(starts)]
+      starts = masks.clear_first_set_bit(starts)
+    }
+  }
+
+  masks.first_set_bit(newlines) + 1
+}
+
+// Returns the size of the text's first line, or none if there isn't one or it isn't a hand.
+fn read_any_line(text: [u8], hand_size: HandSize, column: Column, edit tiles: Columns) -> Size? {
+  end = try text.find('\n')
+  var hand = [Tile(0); max_hand_size]
+  if not hands.parse(text[..end], edit hand[..hand_size]) { return none }
+  for wire in 0..hand_size { tiles[wire][column] = hand[wire] }
+  end + 1
+}
+
+// Prints the first `count` columns, and returns the number of bytes.
+simd fn print_hands(
+  tiles: Columns,
+  count: Size,
+  hand_size: HandSize,
+  edit printed: [u8; column_count * window_size],
+) -> Size {
+  require count <= column_count
+
+  hint.no_inline()
+  var at: Size = 0
+  for column in 0..count {
+    edit line = printed[at..at + window_size]
+    var size = 0
+    for wire in 0..max_hand_size {
+      if wire < hand_size {
+        spelling = spellings[tiles[wire][column]]
+        line.store_le32(size, spelling.bytes)
+        size += spelling.size
+      }
+    }
+
+    line[size - 1] = '\n'
+    at += size
+  }
+
+  at
+}
+
+fn make_spellings() -> [Spelling; 256] {
+  var all = [Spelling { bytes: 0, size: 0 }; 256]
+  for tile, edit spelling in all {
+    text = "{tile} "
+    spelling = Spelling { bytes: u32(text.bytes.load_le64_padded()), size: u32(text.size) }
+  }
+
+  all
+}

@@ -1,0 +1,69 @@
+// Reads standard input in pieces that hold whole lines, for the cores to share.
+import io
+
+const read_size = 1 << 17
+const byte_order_mark: [u8; 3] = [0xef, 0xbb, 0xbf]
+
+// The lines are the first `size` bytes of the buffer.
+pub data Piece { buffer: List<u8>, size: Size } where size <= buffer.size
+
+// Buffers that have been finished with. Reusing them saves clearing new ones, and saves the memory
+// that builds up when one core frees what another allocated.
+pub type SpareBuffers { buffers: List<List<u8>> = [] }
+
+pub locked port Spares = SpareBuffers { borrow, give_back }
+
+pub fn SpareBuffers.new() -> SpareBuffers { SpareBuffers {} }
+
+pub fn SpareBuffers.borrow(edit self) -> List<u8> { @buffers.pop() else [] }
+
+pub fn SpareBuffers.give_back(edit self, take buffer: List<u8>) { @buffers.push(buffer) }
+
+// `unfinished` is the start of a line whose end hasn't been read yet.
+pub type Pieces { unfinished: List<u8> = [], is_first: Bool = true, has_ended: Bool = false }
+
+pub fn Pieces.new() -> Pieces { Pieces {} }
+
+// Returns the lines that have arrived, or none at the end of the input. The last line is given a
+// newline if it lacks one, and a byte-order mark before the first is turned into spaces.
+pub fn Pieces.next(edit self) -> Piece? {
+  if @has_ended { return none }
+  var buffer = Spares.borrow(), size = @unfinished.size
+  buffer.grow_to(max(size, read_size), 0)
+  buffer[..size].copy_from(@unfinished)
+  @unfinished.clear()
+  loop {
+    if size == buffer.size { buffer.grow_by(read_size, 0) }
+    count = read_into(edit buffer[size..])
+    if count == 0 {
+      @has_ended = true
+      if size == 0 { return none }
+      buffer[size] = '\n'
+      size += 1
+      break
+    }
+
+    if buffer[size..size + count].find_last('\n') is some(last) {
+      @unfinished.extend(buffer[size + last + 1..size + count])
+      size += last + 1
+      break
+    }
+
+    size += count
+  }
+
+  if @is_first and buffer[..size].starts_with(byte_order_mark) { buffer[..3].fill(' ') }
+  @is_first = false
+  Piece { buffer, size }
+}
+
+// Returns the number of bytes, which is 0 only at the end of the input.
+fn read_into(edit buffer: [u8]) -> Size {
+  match Stdin.read_into(edit buffer) {
+    :ok(count) => count
+    :closed => 0
+    :failed(reason) => fail io.error("standard input", reason)
+    :canceled => fail io.error("standard input", :canceled)
+    :timed_out | :malformed => fail io.error("standard input", :busy)
+  }
+}
