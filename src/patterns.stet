@@ -4,8 +4,11 @@
 // zero-one input, and each tail is run on the distinct patterns that come out. That's the same as
 // running the whole candidate on every input, but the 65,536 inputs of 16 tiles become a few
 // hundred patterns.
+import masks
 import random { Rng }
+import cpu/simd512
 import ./network { Comparator, HandSize, Wire, max_hand_size }
+import ./outputs { Outputs, Pattern }
 
 const words_per_row = 4
 const batch_size = 64 * words_per_row
@@ -13,9 +16,6 @@ const max_pairs = max_hand_size * (max_hand_size - 1) / 2
 
 // Tails are never longer than this. The longest standard network has 63 comparators.
 const max_tail_size = 128
-
-// A hand of zeros and ones, in which bit w is the tile on wire w.
-type Pattern = u16
 
 // One wire of a batch's patterns, 64 to a word. A row fills a vector register.
 type Row = [u64; words_per_row]
@@ -26,10 +26,16 @@ type Batch = [Row; max_hand_size]
 pub type Patterns { hand_size: HandSize, batches: List<Batch> }
 
 // Returns all that can come out of the head. It's shuffled, so that a bad tail fails early.
-pub fn Patterns.after(hand_size: HandSize, head: [Comparator], edit rng: Rng) -> Patterns {
-  var patterns = distinct_outputs(hand_size, head)
+pub fn Patterns.after(
+  hand_size: HandSize,
+  head: [Comparator],
+  edit outputs: Outputs,
+  edit rng: Rng,
+) -> Patterns {
+  var patterns = List<Pattern>()
+  outputs.find(head, batch_size, edit patterns)
   rng.shuffle(edit patterns)
-  Patterns { hand_size, batches: patterns.chunks(batch_size).map(pack) }
+  Patterns { hand_size, batches: patterns.chunks(batch_size).map(chunk => pack(chunk)) }
 }
 
 // Runs a tail on every pattern, and mends each failure by adding comparators to its end. At the
@@ -98,63 +104,15 @@ inline fn random_inversion(batch: Batch, hand_size: HandSize, edit rng: Rng) -> 
   pairs[rng.below(count)]
 }
 
-// A wire joins the patterns only when a comparator first needs it, which keeps them few.
-fn distinct_outputs(hand_size: HandSize, head: [Comparator]) -> List<Pattern> {
-  var set = PatternSet.new(hand_size)
-  for comparator in head {
-    set.join(comparator.low)
-    set.join(comparator.high)
-    set.apply(comparator)
-  }
-
-  for wire in 0..hand_size { set.join(Wire(wire)) }
-  take set.patterns
-}
-
-// Every pattern has a zero on the wires that haven't joined.
-type PatternSet { patterns: List<Pattern>, is_member: List<Bool>, joined: u16 = 0 }
-
-fn PatternSet.new(hand_size: HandSize) -> PatternSet {
-  var is_member = List.filled(1 << hand_size, false)
-  is_member[0] = true
-  PatternSet { patterns: [0], is_member }
-}
-
-fn PatternSet.join(edit self, wire: Wire) {
-  bit = u16(1) << wire
-  if (@joined & bit) != 0 { return }
-  @joined |= bit
-  for position in 0..@patterns.size {
-    pattern = @patterns[position] | bit
-    @patterns.push(pattern)
-    @is_member[pattern] = true
-  }
-}
-
-// Whether a pattern swaps, or is a duplicate, can't be predicted, so this loop doesn't branch.
-fn PatternSet.apply(edit self, comparator: Comparator) {
-  both = (u16(1) << comparator.low) | (u16(1) << comparator.high)
-  var kept = 0
-  for position in 0..@patterns.size {
-    before = @patterns[position]
-    swaps = (before >> comparator.low) & ~(before >> comparator.high) & 1
-    after = before ^ (both * swaps)
-    @is_member[before] = false
-    @patterns[kept] = after
-    kept += Int(not @is_member[after])
-    @is_member[after] = true
-  }
-
-  @patterns.truncate(kept)
-}
-
-fn pack(patterns: [Pattern]) -> Batch {
+simd fn pack(patterns: [Pattern]) -> Batch {
   require patterns.size <= batch_size
 
-  var batch: Batch = [[0; words_per_row]; max_hand_size]
-  for lane, pattern in patterns {
-    for wire in 0..max_hand_size {
-      batch[wire][lane / 64] |= u64((pattern >> wire) & 1) << (lane % 64)
+  simd512.enable()
+  var lanes = [Pattern(0); batch_size], batch: Batch = [[0; words_per_row]; max_hand_size]
+  lanes[..patterns.size].copy_from(patterns)
+  for wire in 0..max_hand_size {
+    for word in 0..words_per_row {
+      batch[wire][word] = masks.bitmask_x64(k => (lanes[64 * word + k] & (u16(1) << wire)) != 0)
     }
   }
 

@@ -8,31 +8,14 @@ import ./zero_one
 type SmallHand = Int where 1 <= it <= 10
 type Pairs = List<(u8, u8)> where it.size <= 40
 
-fn plain_outputs(network: Network) -> List<Pattern> {
-  var outputs = Set<Pattern>()
-  for input in 0..1 << network.hand_size {
-    var hand = List.filled_by(network.hand_size, wire => u8((input >> wire) & 1)), output = u16(0)
-    network.run(edit hand)
-    for wire, tile in hand { output |= u16(tile) << wire }
-    outputs.add(output)
-  }
-
-  outputs.keys().sorted()
-}
-
 fn sorts(hand_size: HandSize, comparators: [Comparator]) -> Bool {
   _ = zero_one.verify(Network { hand_size, comparators }) catch _ { return false }
   true
 }
 
-test "a head's patterns are its outputs, once each" (hand_size: SmallHand, pairs: Pairs) {
-  head = network_of(hand_size, pairs)
-  expect distinct_outputs(hand_size, head.comparators).sorted() == plain_outputs(head)
-}
-
-// This is the fourth Dedekind number.
-test "the standard network's first four layers leave 168 patterns" {
-  expect distinct_outputs(16, standard.pairwise(16).comparators[..32]).size == 168
+fn patterns_after(hand_size: HandSize, head: [Comparator], edit rng: Rng) -> Patterns {
+  var outputs = Outputs.new(hand_size)
+  Patterns.after(hand_size, head, edit outputs, edit rng)
 }
 
 test "with no room to mend, it agrees with the trusted check" (
@@ -48,7 +31,7 @@ test "with no room to mend, it agrees with the trusted check" (
 
   head = comparators[..Int(cut) % (comparators.size + 1)]
   var tail = copy comparators[head.size..]
-  expect Patterns.after(hand_size, head, edit rng).complete(edit tail, 0, edit rng)
+  expect patterns_after(hand_size, head, edit rng).complete(edit tail, 0, edit rng)
     == sorts(hand_size, comparators)
 }
 
@@ -60,13 +43,13 @@ test "any tail can be mended into one that sorts" (
 ) {
   head = network_of(hand_size, head_pairs).comparators
   var tail = copy network_of(hand_size, tail_pairs).comparators, rng = random.new(seed)
-  expect Patterns.after(hand_size, head, edit rng).complete(edit tail, max_tail_size, edit rng)
+  expect patterns_after(hand_size, head, edit rng).complete(edit tail, max_tail_size, edit rng)
   expect sorts(hand_size, head + tail)
 }
 
 test "comparators that never swap are pruned" {
   needed = standard.pairwise(16).comparators
   var tail = needed[20..].flat_map(comparator => [comparator, comparator]), rng = random.new(1)
-  expect Patterns.after(16, needed[..20], edit rng).complete(edit tail, 0, edit rng)
+  expect patterns_after(16, needed[..20], edit rng).complete(edit tail, 0, edit rng)
   expect tail == needed[20..]
 }

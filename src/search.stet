@@ -11,6 +11,7 @@ import parallel
 import random { Rng }
 import ./mutation
 import ./network { Comparator, HandSize, Network }
+import ./outputs { Outputs }
 import ./patterns { Patterns }
 import ./standard
 
@@ -65,19 +66,20 @@ fn walk(start: Network, candidates: Budget, take rng: Rng) -> Network {
     rng,
   }
 
+  var outputs = Outputs.new(start.hand_size)
   for tried in 0..candidates by candidates_per_round {
-    state.run_round(min(candidates - tried, candidates_per_round))
+    state.run_round(min(candidates - tried, candidates_per_round), edit outputs)
   }
 
   // allow(slow-guard): the wires are checked just once for each walk.
   Network { hand_size: start.hand_size, comparators: take state.best }
 }
 
-fn Walk.run_round(edit self, candidates: Budget) {
+fn Walk.run_round(edit self, candidates: Budget, edit outputs: Outputs) {
   layered = mutation.shuffle_layers(@current, edit @rng)
   cut = layered.size * @rng.between(min_head_percent, max_head_percent) / 100
   head = layered[..cut]
-  patterns = Patterns.after(@hand_size, head, edit @rng)
+  patterns = Patterns.after(@hand_size, head, edit outputs, edit @rng)
 
   var tail = copy layered[cut..], candidate = List<Comparator>()
   for _ in 0..candidates {
