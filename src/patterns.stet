@@ -4,26 +4,19 @@
 // zero-one input, and each tail is run on the distinct patterns that come out. That's the same as
 // running the whole candidate on every input, but the 65,536 inputs of 16 tiles become a few
 // hundred patterns.
-import masks
+import random { Rng }
 import random { Rng }
 import cpu/simd512
-import ./network { Comparator, HandSize, Wire, max_hand_size }
+import ./batches { Batch, Offset, Rows, batch_size, words_per_row }
+import ./draws
+import ./network { Comparator, HandSize }
 import ./outputs { Outputs, Pattern }
 
-const words_per_row = 4
-const batch_size = 64 * words_per_row
-const max_pairs = max_hand_size * (max_hand_size - 1) / 2
+// Tails are never longer than this, so a word has a bit for each comparator. The longest standard
+// network has 63 comparators, and its head takes at least 18.
+const max_tail_size = 64
 
-// Tails are never longer than this. The longest standard network has 63 comparators.
-const max_tail_size = 128
-
-// One wire of a batch's patterns, 64 to a word. A row fills a vector register.
-type Row = [u64; words_per_row]
-
-// Lanes that are left over hold all zeros, which are in order.
-type Batch = [Row; max_hand_size]
-
-pub type Patterns { hand_size: HandSize, batches: List<Batch> }
+pub type Patterns { batches: List<Batch> }
 
 // Returns all that can come out of the head. It's shuffled, so that a bad tail fails early.
 pub fn Patterns.after(
@@ -35,7 +28,7 @@ pub fn Patterns.after(
   var patterns = List<Pattern>()
   outputs.find(head, batch_size, edit patterns)
   rng.shuffle(edit patterns)
-  Patterns { hand_size, batches: patterns.chunks(batch_size).map(chunk => pack(chunk)) }
+  Patterns { batches: patterns.chunks(batch_size).map(chunk => Batch.of(chunk, hand_size)) }
 }
 
 // Runs a tail on every pattern, and mends each failure by adding comparators to its end. At the
@@ -44,77 +37,55 @@ pub fn Patterns.after(
 pub simd fn Patterns.complete(self, edit tail: List<Comparator>, room: Int, edit rng: Rng) -> Bool {
   require tail.size <= max_tail_size, room <= max_tail_size
 
-  var has_swapped = [false; max_tail_size]
-  for patterns in @batches {
-    var batch = patterns
-    for position, comparator in tail { has_swapped[position] |= apply(edit batch, comparator) }
+  simd512.enable()
+  var swapped = [u64(0); words_per_row]
+  for batch in @batches {
+    var rows = copy batch.patterns
+    for position, comparator in tail { apply(edit rows, comparator, position, edit swapped) }
 
     // What's added can't upset the earlier batches, since no comparator moves a sorted pattern.
-    while not is_sorted(batch, @hand_size) {
-      if tail.size >= room { return false }
-      comparator = random_inversion(batch, @hand_size, edit rng)
-      has_swapped[tail.size] = apply(edit batch, comparator)
+    loop {
+      misplaced = batches.misplaced(rows, batch.sorted)
+      if misplaced == 0 { break }
+      room_left = max(room - tail.size, 0)
+      if batches.is_beyond_mending(misplaced, room_left) and skip(edit rng, room_left) {
+        return false
+      }
+
+      comparator = batches.random_inversion(rows, misplaced, edit rng)
+      apply(edit rows, comparator, tail.size, edit swapped)
       tail.push(comparator)
     }
   }
 
-  var kept = 0
+  var kept = 0, has_swapped: u64 = 0
+  for word in swapped { has_swapped |= word }
   for position in 0..tail.size {
     tail[kept] = tail[position]
-    kept += Int(has_swapped[position])
+    kept += Int((has_swapped >> position) & 1)
   }
 
   tail.truncate(kept)
   true
 }
 
-// Returns whether the comparator swapped anything.
-inline fn apply(edit batch: Batch, comparator: Comparator) -> Bool {
-  var low = batch[comparator.low], high = batch[comparator.high]
-  for k in 0..words_per_row { batch[comparator.low][k] = low[k] & high[k] }
-  for k in 0..words_per_row { batch[comparator.high][k] = low[k] | high[k] }
-  is_inverted(low, high)
+inline fn apply(
+  edit rows: Rows,
+  comparator: Comparator,
+  position: Int,
+  edit swapped: [u64; words_per_row],
+) {
+  (low, high) = (Offset(words_per_row * comparator.low), Offset(words_per_row * comparator.high))
+  batches.apply(edit rows, low, high, u64(1) << position, edit swapped)
 }
 
-// Returns whether some pattern has a one in the low row and a zero in the high one.
-inline fn is_inverted(low: Row, high: Row) -> Bool {
-  var lanes: u64 = 0
-  for k in 0..words_per_row { lanes |= low[k] & ~high[k] }
-  lanes != 0
-}
-
-inline fn is_sorted(batch: Batch, hand_size: HandSize) -> Bool {
-  for wire in 1..hand_size {
-    if is_inverted(batch[wire - 1], batch[wire]) { return false }
+// Uses up the draws that this many mends would have, unless it can't tell how many that is.
+inline fn skip(edit rng: Rng, mends: Size) -> Bool {
+  var after = copy rng
+  for _ in 0..mends {
+    if draws.may_be_rejected(after.next()) { return false }
   }
 
+  rng = after
   true
-}
-
-// Chooses among the pairs of wires that are out of order. The batch mustn't be sorted.
-inline fn random_inversion(batch: Batch, hand_size: HandSize, edit rng: Rng) -> Comparator {
-  var pairs = [Comparator { low: 0, high: 1 }; max_pairs], count = 0
-  for high in 1..hand_size {
-    for low in 0..high {
-      pairs[count] = Comparator { low: Wire(low), high: Wire(high) }
-      count += Int(is_inverted(batch[low], batch[high]))
-    }
-  }
-
-  pairs[rng.below(count)]
-}
-
-simd fn pack(patterns: [Pattern]) -> Batch {
-  require patterns.size <= batch_size
-
-  simd512.enable()
-  var lanes = [Pattern(0); batch_size], batch: Batch = [[0; words_per_row]; max_hand_size]
-  lanes[..patterns.size].copy_from(patterns)
-  for wire in 0..max_hand_size {
-    for word in 0..words_per_row {
-      batch[wire][word] = masks.bitmask_x64(k => (lanes[64 * word + k] & (u16(1) << wire)) != 0)
-    }
-  }
-
-  batch
 }

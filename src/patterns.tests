@@ -1,5 +1,6 @@
-import ./helpers { network_of }
+import ./helpers { network_of, rng_about_to_draw }
 import ./network { Network }
+import ./plain
 import ./standard
 import ./zero_one
 
@@ -7,6 +8,9 @@ import ./zero_one
 // can still fill four batches.
 type SmallHand = Int where 1 <= it <= 10
 type Pairs = List<(u8, u8)> where it.size <= 40
+
+// Mending takes at most 45 comparators for ten tiles, which leaves room for this many.
+type FewPairs = List<(u8, u8)> where it.size <= 19
 
 fn sorts(hand_size: HandSize, comparators: [Comparator]) -> Bool {
   _ = zero_one.verify(Network { hand_size, comparators }) catch _ { return false }
@@ -38,7 +42,7 @@ test "with no room to mend, it agrees with the trusted check" (
 test "any tail can be mended into one that sorts" (
   hand_size: SmallHand,
   head_pairs: Pairs,
-  tail_pairs: Pairs,
+  tail_pairs: FewPairs,
   seed: u8,
 ) {
   head = network_of(hand_size, head_pairs).comparators
@@ -49,7 +53,36 @@ test "any tail can be mended into one that sorts" (
 
 test "comparators that never swap are pruned" {
   needed = standard.pairwise(16).comparators
-  var tail = needed[20..].flat_map(comparator => [comparator, comparator]), rng = random.new(1)
-  expect patterns_after(16, needed[..20], edit rng).complete(edit tail, 0, edit rng)
-  expect tail == needed[20..]
+  var tail = needed[31..].flat_map(comparator => [comparator, comparator]), rng = random.new(1)
+  expect patterns_after(16, needed[..31], edit rng).complete(edit tail, 0, edit rng)
+  expect tail == needed[31..]
+}
+
+// Tries a tail both ways. The mends' choices are made by `mender`.
+fn expect_same_as_plain(head: Network, tail: [Comparator], room: Int, mender: Rng) {
+  var rng = random.new(1), plain_rng = random.new(1), fast = copy tail, slow = copy tail
+  patterns = patterns_after(head.hand_size, head.comparators, edit rng)
+  plain_patterns = plain.Patterns.after(head.hand_size, head.comparators, edit plain_rng)
+  expect rng.stand_in() == plain_rng.stand_in()
+
+  (rng, plain_rng) = (mender, mender)
+  succeeded = patterns.complete(edit fast, room, edit rng)
+  expect succeeded == plain_patterns.complete(edit slow, room, edit plain_rng)
+  expect rng.stand_in() == plain_rng.stand_in() and (not succeeded or fast == slow)
+}
+
+test "it mends any tail as the plain version does, with the same draws" (
+  hand_size: SmallHand,
+  head_pairs: Pairs,
+  tail_pairs: Pairs,
+  room: u8,
+  seed: u64,
+) {
+  tail = network_of(hand_size, tail_pairs).comparators
+  expect_same_as_plain(network_of(hand_size, head_pairs), tail, room % 65, random.new(seed))
+}
+
+test "a hopeless tail whose mend would reject a draw uses up as many as the plain version's" {
+  // Nothing is sorted, so all six pairs are out of order, and a choice among six rejects 0.
+  expect_same_as_plain(network_of(4, []), [], 1, rng_about_to_draw(0))
 }
