@@ -1,16 +1,19 @@
-// Patterns of zeros and ones, 256 to a batch, and how the search mends a tail that fails on them.
+// Patterns of zeros and ones, 256 to a batch, and what's wrong with them after a tail.
 import masks
-import random { Rng }
 import cpu/simd512
-import ./network { Comparator, HandSize, Wire, max_hand_size }
+import ./network { HandSize, Wire, max_hand_size }
 import ./outputs { Pattern }
+import ./tails { Step }
 
 pub const words_per_row = 4
 pub const batch_size = 64 * words_per_row
 pub const max_pairs = max_hand_size * (max_hand_size - 1) / 2
 
-// Each wire has a row of words, with a bit for each pattern. A row fills a vector register. Lanes
-// that are left over hold all zeros, and wires past the hand all ones, so those are in order.
+// One wire of a batch's patterns, 64 to a word. A row fills a vector register.
+pub type Row = [u64; words_per_row]
+
+// The wires' rows, one after another. Lanes that are left over hold all zeros, and wires past the
+// hand all ones, so those are in order.
 pub type Rows = [u64; words_per_row * max_hand_size]
 
 // Where a wire's row starts.
@@ -18,6 +21,9 @@ pub type Offset = u8 where it <= words_per_row * (max_hand_size - 1)
 
 // A set of wires, in which a wire's bit is at its offset.
 pub type Wires = u64
+
+// Most failures are within this many neighboring wires.
+const window_size = 6
 
 // `sorted` has each pattern as it should come out.
 pub data Batch { patterns: Rows, sorted: Rows }
@@ -47,7 +53,7 @@ pub simd fn Batch.of(patterns: [Pattern], hand_size: HandSize) -> Batch {
   Batch { patterns: dealt, sorted: flatten(rows) }
 }
 
-inline fn flatten(rows: [[u64; words_per_row]; max_hand_size]) -> Rows {
+inline fn flatten(rows: [Row; max_hand_size]) -> Rows {
   var flat: Rows = [0; words_per_row * max_hand_size]
   for wire in 0..max_hand_size {
     for k in 0..words_per_row { flat[words_per_row * wire + k] = rows[wire][k] }
@@ -56,61 +62,96 @@ inline fn flatten(rows: [[u64; words_per_row]; max_hand_size]) -> Rows {
   flat
 }
 
-// Runs the comparator between two rows, and sets `bit` in some word of `swapped` if it swaps.
-pub inline fn apply(
-  edit rows: Rows,
-  low: Offset,
-  high: Offset,
-  bit: u64,
-  edit swapped: [u64; words_per_row],
-) {
-  var a = [u64(0); words_per_row], b = [u64(0); words_per_row]
-  for k in 0..words_per_row { a[k] = rows[Int(low) + k] }
-  for k in 0..words_per_row { b[k] = rows[Int(high) + k] }
+pub inline fn load(edit rows: Rows, from: Rows) {
+  for k in 0..words_per_row * max_hand_size { rows[k] = from[k] }
+}
+
+pub inline fn offset_of(wire: Wire) -> Offset { words_per_row * wire }
+
+// Runs the comparator between two rows. If it swaps, this adds its bit to some word of `swapped`.
+// That takes one instruction less than an OR, and is the same as long as the bit isn't there yet.
+pub inline fn apply(edit rows: Rows, low: Offset, high: Offset, bit: u64, edit swapped: Row) {
+  (a, b) = (row_at(rows, low), row_at(rows, high))
   for k in 0..words_per_row { rows[Int(low) + k] = a[k] & b[k] }
   for k in 0..words_per_row { rows[Int(high) + k] = a[k] | b[k] }
   for k in 0..words_per_row {
-    swapped[k] |= if (a[k] & b[k]) != a[k] { bit } else { 0 }
+    swapped[k] = if (a[k] & b[k]) != a[k] { swapped[k] +% bit } else { swapped[k] }
   }
 }
 
 // Returns the wires on which some pattern has the wrong tile.
 pub inline fn misplaced(rows: Rows, sorted: Rows) -> Wires {
-  words = masks.bitmask_x64(k => rows[k] != sorted[k])
+  var words: u64 = 0
+  for at in 0..8 {
+    var eight: u64 = 0
+    for k in 0..8 {
+      eight |= if rows[8 * at + k] != sorted[8 * at + k] { u64(1) << k } else { 0 }
+    }
+
+    words |= eight << (8 * at)
+  }
+
   halves = words | (words >> 1)
   (halves | (halves >> 2)) & 0x1111_1111_1111_1111
 }
 
-// A comparator changes only two wires, so this many of them can't put more than twice that right.
-pub inline fn is_beyond_mending(misplaced: Wires, room: Size) -> Bool {
-  misplaced.count_ones() > 2 * room
+// Brings one wire of a set of misplaced ones up to date.
+pub inline fn recheck(rows: Rows, sorted: Rows, offset: Offset, edit misplaced: Wires) {
+  is_misplaced = not is_same(row_at(rows, offset), row_at(sorted, offset))
+  misplaced = (misplaced & ~(u64(1) << offset)) | (u64(is_misplaced) << offset)
 }
 
-// Chooses among the pairs of wires that are out of order in some pattern. They all lie between the
-// first and last wires that are misplaced.
-pub inline fn random_inversion(rows: Rows, misplaced: Wires, edit rng: Rng) -> Comparator {
+// Lists the pairs of wires that are out of order in some pattern, by their high wires and then
+// their low ones, and returns how many there are. They all lie between the outermost misplaced
+// wires.
+pub inline fn list_inversions(rows: Rows, misplaced: Wires, edit pairs: [Step; max_pairs]) -> Size {
   require misplaced != 0
 
-  first = misplaced.trailing_zeros() / words_per_row
-  last = (63 - misplaced.leading_zeros()) / words_per_row
-  var pairs = [Comparator { low: 0, high: 1 }; max_pairs], count = 0
-  for high in first + 1..=last {
-    for low in first..high {
-      pairs[count] = Comparator { low: Wire(low), high: Wire(high) }
-      count += Int(is_inverted(rows, low, high))
+  first = Wire(min(misplaced.trailing_zeros() / words_per_row, max_hand_size - window_size))
+  last = Wire((63 - misplaced.leading_zeros()) / words_per_row)
+  var count: Size = 0
+
+  // With fixed bounds, the loops are unrolled and have no branches.
+  if last - first < window_size {
+    for high in 1..window_size {
+      for low in 0..high {
+        list_if_inverted(rows, first + u8(low), first + u8(high), edit pairs, edit count)
+      }
+    }
+  } else {
+    for high in first + 1..=last {
+      for low in first..high { list_if_inverted(rows, low, high, edit pairs, edit count) }
     }
   }
 
-  pairs[rng.below(count)]
+  count
 }
 
-// Returns whether some pattern has a one on the low wire and a zero on the high one.
-inline fn is_inverted(rows: Rows, low: Int, high: Int) -> Bool {
+inline fn list_if_inverted(
+  rows: Rows,
+  low: Wire,
+  high: Wire,
+  edit pairs: [Step; max_pairs],
+  edit count: Size,
+) {
+  (a, b) = (row_at(rows, offset_of(low)), row_at(rows, offset_of(high)))
+  var both: Row = [0; words_per_row]
+  for k in 0..words_per_row { both[k] = a[k] & b[k] }
+  pairs[count] = low + 16 * high
+  count += Int(not is_same(both, a))
+}
+
+inline fn row_at(rows: Rows, offset: Offset) -> Row {
+  var row: Row = [0; words_per_row]
+  for k in 0..words_per_row { row[k] = rows[Int(offset) + k] }
+  row
+}
+
+inline fn is_same(a: Row, b: Row) -> Bool {
   var words: u8 = 0
   for k in 0..words_per_row {
-    inverted = rows[words_per_row * low + k] & ~rows[words_per_row * high + k]
-    words |= if inverted != 0 { u8(1) << k } else { 0 }
+    words |= if a[k] == b[k] { u8(1) << k } else { 0 }
   }
 
-  words != 0
+  words >= (1 << words_per_row) - 1
 }

@@ -45,7 +45,7 @@ fn print_shortest(hand_size: HandSize, options: SearchOptions) {
 
   claim never uses Stdout except [io.write_stdout]
 
-  found = search.search(hand_size, options.budget, options.seed)
+  found = search.search(hand_size, options.budget, options.seed, cores.count())
   verified = zero_one.verify(found) catch e { panic("the search's winner is wrong: {e}") }
   summary = "{describe(verified.network)}: the shortest found with seed {options.seed} and budget {options.budget}"
   io.write_stdout(routine.emit(verified, "{summary}."))

@@ -1,33 +1,168 @@
-// Random changes to a sequence of comparators.
+// Random changes to the tails of a team's walks.
+//
+// The choices for all the seats are drawn together, and then the seats are visited one kind of
+// mutation at a time, which spares the processor from guessing each one's kind.
+import hint
+import masks
 import random { Rng }
+import cpu/simd512
+import ./generators { Generators }
 import ./network { Comparator, HandSize, Wire, max_hand_size }
+import ./seats { Seats, Small, Smalls, each_seat, seat_count, seat_if, seats_where, smalls }
+import ./tails { Step, Tail, max_tail_size }
 
-type Mutation = remove | insert | rewire | move | cross | swap_wires
+// The kinds of mutation, as a draw numbers them. They aren't a variant, since they go in vectors.
+const remove = 0
+const insert = 1
+const rewire = 2
+const move = 3
+const cross = 4
+const swap_wires = 5
+const kind_count = 6
+const unchanged = kind_count
 
-// Makes one change, after which the sequence may no longer sort.
-pub fn mutate(edit comparators: List<Comparator>, hand_size: HandSize, edit rng: Rng) {
+// One candidate in this many may be a comparator longer than the best, to get out of a dead end.
+const uphill_odds = 50
+
+// One mutation for each seat, at the position `at`. Its kind decides what the other two mean:
+// - insert and swap_wires: a wire, and the number of another among the rest.
+// - rewire: the side that's kept, and the number of the new wire among the rest.
+// - move and cross: `first` is the other position.
+type Mutations {
+  kind: [u8; seat_count] = [0; seat_count],
+  at: [u8; seat_count] = [0; seat_count],
+  first: [u8; seat_count] = [0; seat_count],
+  second: [u8; seat_count] = [0; seat_count],
+}
+
+// How to make each seat's next candidate: one mutation or two, which leave it with this size.
+pub type Plans {
+  turns: [Mutations; 2] = [Mutations {}; 2],
+  pub readonly sizes: Smalls = [0; seat_count],
+  pub readonly may_go_uphill: Seats = 0,
+}
+
+pub fn Plans.new() -> Plans { Plans {} }
+
+pub simd fn Plans.draw(edit self, tail_sizes: Smalls, hand_size: HandSize, edit rngs: Generators) {
   require hand_size >= 2
 
-  if comparators.is_empty() {
-    comparators.push(random_comparator(hand_size, edit rng))
-    return
+  simd512.enable()
+  hint.no_inline()
+  var guesser = rngs.load(), doubts: u64 = 0
+  @draw_by(tail_sizes, hand_size, bounds => guesser.guess_below(bounds, edit doubts))
+  if doubts == 0 { rngs = guesser } else { @draw_exactly(tail_sizes, hand_size, edit rngs) }
+}
+
+fn Plans.draw_exactly(edit self, tail_sizes: Smalls, hand_size: HandSize, edit rngs: Generators) {
+  hint.no_inline()
+  @draw_by(tail_sizes, hand_size, bounds => rngs.below(bounds))
+}
+
+// A seat that doesn't need one of the choices gives it a bound of 0.
+inline fn Plans.draw_by(
+  edit self,
+  tail_sizes: Smalls,
+  hand_size: HandSize,
+  below: fn(Smalls) -> Smalls,
+) {
+  (wires, other_wires) = (Small(hand_size), Small(hand_size - 1))
+  var sizes = smalls(seat => tail_sizes[seat])
+  extra = below(smalls(_ => 2))
+  for turn in 0..2 {
+    // An empty tail always gets an insertion, with no draw for its position or its kind.
+    positions = smalls(seat => if extra[seat] >= u64(turn) { sizes[seat] } else { 0 })
+    at = below(positions)
+    drawn = below(smalls(seat => if positions[seat] != 0 { kind_count } else { 0 }))
+    kind = smalls(seat => {
+      if extra[seat] < u64(turn) {
+        unchanged
+      } else if sizes[seat] == 0 {
+        insert
+      } else {
+        drawn[seat]
+      }
+    })
+
+    first = below(smalls(seat => first_bound(kind[seat], wires, positions[seat])))
+    second = below(smalls(seat => if chooses_other_wire(kind[seat]) { other_wires } else { 0 }))
+
+    edit mutations = @turns[turn]
+    for seat in 0..seat_count { mutations.kind[seat] = u8(kind[seat]) }
+    for seat in 0..seat_count { mutations.at[seat] = u8(at[seat]) }
+    for seat in 0..seat_count { mutations.first[seat] = u8(first[seat]) }
+    for seat in 0..seat_count { mutations.second[seat] = u8(second[seat]) }
+    sizes =
+      smalls(seat => Small(sizes[seat] + u64(kind[seat] == insert) - u64(kind[seat] == remove)))
   }
 
-  at = rng.below(comparators.size)
-  chosen = comparators[at]
-  match Mutation.all[rng.below(Mutation.all.size)] {
-    :remove => _ = comparators.remove(at)
-    :insert => comparators.insert(at, random_comparator(hand_size, edit rng))
-    :rewire => {
-      kept = if rng.below(2) == 0 { chosen.low } else { chosen.high }
-      comparators[at] = Comparator.between(kept, other_wire(kept, hand_size, edit rng))
-    }
-    :move => {
-      _ = comparators.remove(at)
-      comparators.insert(rng.below(comparators.size + 1), chosen)
-    }
-    :cross => cross(edit comparators, at, rng.below(comparators.size))
-    :swap_wires => swap_wires(edit comparators[at..], random_comparator(hand_size, edit rng))
+  uphill = below(smalls(_ => uphill_odds))
+  @may_go_uphill = seats_where(seat => uphill[seat] == 0)
+  @sizes = sizes
+}
+
+inline fn first_bound(kind: Small, wires: Small, positions: Small) -> Small {
+  if (kind == insert) | (kind == swap_wires) { return wires }
+  if kind == rewire { 2 } else if kind == remove { 0 } else { positions }
+}
+
+inline fn chooses_other_wire(kind: Small) -> Bool {
+  (kind == insert) | (kind == swap_wires) | (kind == rewire)
+}
+
+// Mutates these seats' tails, after which they may no longer sort.
+pub simd fn Plans.apply(self, seats: Seats, edit candidates: [Tail; seat_count]) {
+  simd512.enable()
+  hint.no_inline()
+  for turn in @turns {
+    each_seat(seats & turn.seats_with(remove), seat => {
+      tails.remove(edit candidates[seat], turn.at[seat])
+    })
+
+    each_seat(seats & turn.seats_with(insert), seat => {
+      tails.insert(edit candidates[seat], turn.at[seat], turn.pair(seat))
+    })
+
+    each_seat(seats & turn.seats_with(rewire), seat => {
+      tails.rewire(edit candidates[seat], turn.at[seat], turn.first[seat], Wire(turn.second[seat]))
+    })
+
+    each_seat(seats & turn.seats_with(move), seat => {
+      tails.move(edit candidates[seat], turn.at[seat], turn.first[seat])
+    })
+
+    each_seat(seats & turn.seats_with(cross), seat => {
+      tails.cross(edit candidates[seat], turn.at[seat], turn.first[seat])
+    })
+
+    turn.swap_wires_of(seats & turn.seats_with(swap_wires), edit candidates)
+  }
+}
+
+inline fn Mutations.seats_with(self, kind: u8) -> Seats {
+  masks.bitmask_x16(seat => @kind[seat] == kind)
+}
+
+inline fn Mutations.pair(self, seat: Int) -> Step {
+  tails.step_to_other(Wire(@first[seat]), Wire(@second[seat]))
+}
+
+// Swapping two wires can leave a comparator upside down. Swapping its own two from there on turns
+// it over and makes up for that, but may upset a later one. The seats take turns, to overlap their
+// work.
+inline fn Mutations.swap_wires_of(self, seats: Seats, edit candidates: [Tail; seat_count]) {
+  var tangled: Seats = 0, upside_down = [u8(0); seat_count]
+  each_seat(seats, seat => {
+    upside_down[seat] = u8(tails.swap_wires(edit candidates[seat], @at[seat], @pair(seat)))
+    tangled |= seat_if(upside_down[seat] < max_tail_size, seat)
+  })
+
+  while tangled != 0 {
+    each_seat(replace(edit tangled, 0), seat => {
+      at = upside_down[seat]
+      upside_down[seat] = u8(tails.swap_wires(edit candidates[seat], at, candidates[seat][at]))
+      tangled |= seat_if(upside_down[seat] < max_tail_size, seat)
+    })
   }
 }
 
@@ -45,39 +180,4 @@ pub fn shuffle_layers(comparators: [Comparator], edit rng: Rng) -> List<Comparat
 
   layered.sort_by(((depth, _)) => depth)
   layered.map(((_, comparator)) => comparator)
-}
-
-// Two comparators trade their high wires, unless that would join a wire to itself.
-fn cross(edit comparators: [Comparator], first: Int, second: Int) {
-  (a, b) = (comparators[first], comparators[second])
-  if a.low == b.high or b.low == a.high { return }
-  comparators[first] = Comparator.between(a.low, b.high)
-  comparators[second] = Comparator.between(b.low, a.high)
-}
-
-// Has the comparators read each of two wires in place of the other. That can leave one of them
-// upside down. It's turned over, and its own two wires are swapped from there on to make up for it.
-fn swap_wires(edit comparators: [Comparator], pair: Comparator) {
-  var names: [Wire; max_hand_size] = [0, 1, 2, 3, 4, 5, 6, 7, 8, 9, 10, 11, 12, 13, 14, 15]
-  names.swap(pair.low, pair.high)
-  for edit comparator in comparators {
-    renamed = Comparator.between(names[comparator.low], names[comparator.high])
-    names[comparator.low] = renamed.low
-    names[comparator.high] = renamed.high
-    comparator = renamed
-  }
-}
-
-fn random_comparator(hand_size: HandSize, edit rng: Rng) -> Comparator {
-  require hand_size >= 2
-
-  wire = Wire(rng.below(hand_size))
-  Comparator.between(wire, other_wire(wire, hand_size, edit rng))
-}
-
-fn other_wire(wire: Wire, hand_size: HandSize, edit rng: Rng) -> Wire {
-  require hand_size >= 2
-
-  other = rng.below(hand_size - 1)
-  Wire(if other >= wire { other + 1 } else { other })
 }

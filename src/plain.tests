@@ -1,6 +1,6 @@
-// The plain version of the search's parts, which the fast ones have to match exactly.
+// The plain version of the search, which the fast one has to match exactly.
 import random { Rng }
-import ./network { Comparator, HandSize, Wire, max_hand_size }
+import ./network { Comparator, HandSize, Network, Wire, max_hand_size }
 import ./outputs { Pattern }
 
 const words_per_row = 4
@@ -152,4 +152,140 @@ fn pack(patterns: [Pattern]) -> Batch {
   }
 
   batch
+}
+
+type Mutation = remove | insert | rewire | move | cross | swap_wires
+
+// Makes one change, after which the sequence may no longer sort.
+pub fn mutate(edit comparators: List<Comparator>, hand_size: HandSize, edit rng: Rng) {
+  require hand_size >= 2
+
+  if comparators.is_empty() {
+    comparators.push(random_comparator(hand_size, edit rng))
+    return
+  }
+
+  at = rng.below(comparators.size)
+  chosen = comparators[at]
+  match Mutation.all[rng.below(Mutation.all.size)] {
+    :remove => _ = comparators.remove(at)
+    :insert => comparators.insert(at, random_comparator(hand_size, edit rng))
+    :rewire => {
+      kept = if rng.below(2) == 0 { chosen.low } else { chosen.high }
+      comparators[at] = Comparator.between(kept, other_wire(kept, hand_size, edit rng))
+    }
+    :move => {
+      _ = comparators.remove(at)
+      comparators.insert(rng.below(comparators.size + 1), chosen)
+    }
+    :cross => cross(edit comparators, at, rng.below(comparators.size))
+    :swap_wires => swap_wires(edit comparators[at..], random_comparator(hand_size, edit rng))
+  }
+}
+
+// Puts the comparators in layers, with some put off at random, so that cutting the sequence gives a
+// different head each time. Two that share a wire keep their order, so it does the same as before.
+pub fn shuffle_layers(comparators: [Comparator], edit rng: Rng) -> List<Comparator> {
+  var depths = [0; max_hand_size], layered = List<(Int, Comparator)>()
+  for comparator in comparators {
+    delay = Int(rng.below(4) == 0)
+    depth = max(depths[comparator.low], depths[comparator.high]) + 1 + delay
+    depths[comparator.low] = depth
+    depths[comparator.high] = depth
+    layered.push((depth, comparator))
+  }
+
+  layered.sort_by(((depth, _)) => depth)
+  layered.map(((_, comparator)) => comparator)
+}
+
+// Two comparators trade their high wires, unless that would join a wire to itself.
+fn cross(edit comparators: [Comparator], first: Int, second: Int) {
+  (a, b) = (comparators[first], comparators[second])
+  if a.low == b.high or b.low == a.high { return }
+  comparators[first] = Comparator.between(a.low, b.high)
+  comparators[second] = Comparator.between(b.low, a.high)
+}
+
+// Has the comparators read each of two wires in place of the other. That can leave one of them
+// upside down. It's turned over, and its own two wires are swapped from there on to make up for it.
+fn swap_wires(edit comparators: [Comparator], pair: Comparator) {
+  var names: [Wire; max_hand_size] = [0, 1, 2, 3, 4, 5, 6, 7, 8, 9, 10, 11, 12, 13, 14, 15]
+  names.swap(pair.low, pair.high)
+  for edit comparator in comparators {
+    renamed = Comparator.between(names[comparator.low], names[comparator.high])
+    names[comparator.low] = renamed.low
+    names[comparator.high] = renamed.high
+    comparator = renamed
+  }
+}
+
+fn random_comparator(hand_size: HandSize, edit rng: Rng) -> Comparator {
+  require hand_size >= 2
+
+  wire = Wire(rng.below(hand_size))
+  Comparator.between(wire, other_wire(wire, hand_size, edit rng))
+}
+
+fn other_wire(wire: Wire, hand_size: HandSize, edit rng: Rng) -> Wire {
+  require hand_size >= 2
+
+  other = rng.below(hand_size - 1)
+  Wire(if other >= wire { other + 1 } else { other })
+}
+
+const candidates_per_round = 250
+
+// The head is this much of the network. A short one leaves many patterns to test, and a long one
+// leaves little to change.
+const min_head_percent = 30
+const max_head_percent = 60
+
+// One candidate in this many may be a comparator longer than the best, to get out of a dead end.
+const uphill_odds = 50
+
+// A candidate may be mended to this far over its limit, since pruning can bring it back.
+const mending_slack = 2
+
+pub data Walk { hand_size: HandSize, current: List<Comparator>, best: List<Comparator>, rng: Rng }
+
+pub fn walk(start: Network, candidates: Int, rng: Rng) -> Network {
+  Network { hand_size: start.hand_size, comparators: finish_walk(start, candidates, rng).best }
+}
+
+pub fn finish_walk(start: Network, candidates: Int, rng: Rng) -> Walk {
+  var state = Walk {
+    hand_size: start.hand_size,
+    current: start.comparators,
+    best: start.comparators,
+    rng,
+  }
+
+  for tried in 0..candidates by candidates_per_round {
+    state.run_round(min(candidates - tried, candidates_per_round))
+  }
+
+  state
+}
+
+fn Walk.run_round(edit self, candidates: Int) {
+  layered = shuffle_layers(@current, edit @rng)
+  cut = layered.size * @rng.between(min_head_percent, max_head_percent) / 100
+  head = layered[..cut]
+  patterns = Patterns.after(@hand_size, head, edit @rng)
+
+  var tail = copy layered[cut..], candidate = List<Comparator>()
+  for _ in 0..candidates {
+    candidate.clear()
+    candidate.extend(tail)
+    for _ in 0..@rng.between(1, 2) { mutate(edit candidate, @hand_size, edit @rng) }
+
+    limit = if @rng.below(uphill_odds) == 0 { @best.size + 1 - cut } else { tail.size }
+    sorts = patterns.complete(edit candidate, limit + mending_slack, edit @rng)
+    if not sorts or candidate.size > limit { continue }
+    swap(edit tail, edit candidate)
+    if cut + tail.size < @best.size { @best = head + tail }
+  }
+
+  @current = head + tail
 }

@@ -1,3 +1,4 @@
+import ./plain
 import ./zero_one
 
 // This is several rounds, and quick enough to run on many inputs.
@@ -32,12 +33,12 @@ test "walks side by side give what they would one at a time" {
   set_time_limit(120s)
   start = standard.pairwise(9)
   in_turn = [
-    walk(start, 50_000, random.stream(7, 0)),
-    walk(start, 50_000, random.stream(7, 1)),
-    walk(start, 123, random.stream(7, 2)),
+    plain.walk(start, 50_000, random.stream(7, 0)),
+    plain.walk(start, 50_000, random.stream(7, 1)),
+    plain.walk(start, 123, random.stream(7, 2)),
   ]
 
   // The first two tie, so this also shows which of them wins.
   expect in_turn[0] != in_turn[1] and in_turn[..2].all(found => found.comparators.size == 25)
-  expect search(9, 100_123, 7) == in_turn[0]
+  for cores in 1..=4 { expect search(9, 100_123, 7, cores) == in_turn[0] }
 }

@@ -1,0 +1,181 @@
+// Runs walks on one core. They take turns to sit in a team for a round, and the team's walks try
+// their candidates in step. Nothing that a walk does depends on the others in its team.
+import hint
+import masks
+import random { Rng }
+import cpu/simd512
+import ./batches { batch_size }
+import ./candidates { Candidates }
+import ./generators { Generators }
+import ./mutation { Plans }
+import ./network { Comparator, HandSize, Network }
+import ./outputs { Outputs, Pattern }
+import ./seats { Seat, Seats, Small, Smalls, each_seat, has_seat, seat_count, seat_if, smalls }
+import ./tails { Tail }
+
+const candidates_per_round = 250
+
+// The head is this much of the network. A short one leaves many patterns to test, and a long one
+// leaves little to change.
+const min_head_percent = 30
+const max_head_percent = 60
+
+// A candidate may be mended to this far over its limit, since pruning can bring it back.
+const mending_slack = 2
+
+// Every comparator of `current` swaps something on some input. Its first `cut` are this round's
+// head.
+pub type Walk {
+  pub readonly best: List<Comparator>,
+  current: List<Comparator>,
+  cut: Size = 0,
+  candidates_left: Int,
+  rng: Rng,
+}
+
+pub fn Walk.new(start: Network, candidates: Int, rng: Rng) -> Walk {
+  Walk { best: start.comparators, current: start.comparators, candidates_left: candidates, rng }
+}
+
+type Team {
+  candidates: Candidates = Candidates.new(),
+  tails: [Tail; seat_count] = [tails.empty; seat_count],
+  rngs: Generators = Generators.new(),
+  tail_sizes: Smalls = [0; seat_count],
+  // The size of tail that would tie with the walk's best.
+  best_sizes: [Int; seat_count] = [0; seat_count],
+  // The longest that the candidate may be, once it's pruned.
+  limits: Smalls = [0; seat_count],
+  plans: Plans = Plans.new(),
+  // The index of each seat's walk.
+  seated: List<Int> = [],
+  outputs: Outputs,
+  patterns: List<Pattern> = [],
+  hand_size: HandSize,
+}
+
+// Runs the walks until they have no candidates left.
+pub fn run(edit walks: [Walk], hand_size: HandSize) {
+  require hand_size >= 2
+
+  var team = Team { outputs: Outputs.new(hand_size), hand_size }, waiting = Deque<Int>()
+  for index in 0..walks.size { waiting.push_back(index) }
+  while not waiting.is_empty() {
+    team.seated.clear()
+    while team.seated.size < seat_count and waiting.pop_front() is some(index) {
+      team.seated.push(index)
+    }
+
+    team.run_round(edit walks)
+    for index in team.seated {
+      if walks[index].candidates_left > 0 { waiting.push_back(index) }
+    }
+  }
+}
+
+fn Team.run_round(edit self, edit walks: [Walk]) {
+  var most_left = 0
+  for index in @seated {
+    walks[index].choose_head()
+    most_left = max(most_left, walks[index].candidates_left)
+  }
+
+  // Neighboring seats run their tails together, for as long as the longest takes.
+  @seated.sort_by(index => walks[index].current.size - walks[index].cut)
+  for seat in 0..@seated.size { @sit(Seat(seat), edit walks[@seated[seat]]) }
+
+  for tried in 0..min(most_left, candidates_per_round) {
+    each_seat(@try_candidates(), seat => {
+      // A walk whose candidates have run out carries on with its team, but finds nothing more.
+      edit walk = walks[@seated[seat]]
+      if tried < walk.candidates_left {
+        walk.best = walk.current[..walk.cut]
+        tails.unpack(@tails[seat], edit walk.best)
+        @best_sizes[seat] = walk.best.size - walk.cut
+      }
+    })
+  }
+
+  for seat, index in @seated {
+    edit walk = walks[index]
+    walk.current.truncate(walk.cut)
+    tails.unpack(@tails[seat], edit walk.current)
+    walk.rng = @rngs.get(Seat(seat))
+    walk.candidates_left -= candidates_per_round
+  }
+}
+
+fn Walk.choose_head(edit self) {
+  @current = mutation.shuffle_layers(@current, edit @rng)
+  @cut = @current.size * @rng.between(min_head_percent, max_head_percent) / 100
+}
+
+fn Team.sit(edit self, seat: Seat, edit walk: Walk) {
+  // The patterns are shuffled, so that a bad tail fails early. Within a batch, order doesn't
+  // matter.
+  @outputs.find(walk.current[..walk.cut], batch_size, edit @patterns)
+  walk.rng.shuffle(edit @patterns)
+  @candidates.set_patterns(seat, @patterns, @hand_size)
+
+  @tails[seat] = tails.pack(walk.current[walk.cut..])
+  @tail_sizes[seat] = Small(walk.current.size - walk.cut)
+  @best_sizes[seat] = walk.best.size - walk.cut
+  @rngs.set(seat, walk.rng)
+}
+
+// Tries one candidate for each walk, and returns the seats whose tails now beat their best.
+simd fn Team.try_candidates(edit self) -> Seats {
+  simd512.enable()
+  hint.no_inline()
+  @plans.draw(@tail_sizes, @hand_size, edit @rngs)
+  @limits = smalls(seat => {
+    (uphill, level) = (Small(@best_sizes[seat] + 1), @tail_sizes[seat])
+    if has_seat(@plans.may_go_uphill, seat) { uphill } else { level }
+  })
+
+  @candidates.sizes = @plans.sizes
+  @candidates.rooms = smalls(seat => {
+    Small(max(@limits[seat] + mending_slack, @plans.sizes[seat]) - @plans.sizes[seat])
+  })
+
+  for seat in 0..seat_count { @candidates.tails[seat] = @tails[seat] }
+  @plans.apply(Seats((1 << @seated.size) - 1), edit @candidates.tails)
+
+  // A tail that came out the same would sort, and would have nothing to prune.
+  var changed: Seats = 0
+  for seat in 0..seat_count {
+    differences = masks.bitmask_x64(k => @candidates.tails[seat][k] != @tails[seat][k])
+    changed |= seat_if(differences != 0, seat)
+  }
+
+  @accept(@candidates.complete(changed, edit @rngs))
+}
+
+// Moves to each candidate that's within its limit once it's pruned of the comparators that never
+// swapped anything. Returns the seats whose tails now beat their best.
+inline fn Team.accept(edit self, sorting: Seats) -> Seats {
+  var accepted: Seats = 0
+  each_seat(sorting, seat => {
+    accepted |= seat_if(@candidates.needed(seat).count_ones() <= Int(@limits[seat]), seat)
+  })
+
+  var idle = [u64(0); seat_count], pruning: Seats = 0, better: Seats = 0
+  each_seat(accepted, seat => {
+    needed = @candidates.needed(seat)
+    @tails[seat] = @candidates.tails[seat]
+    @tail_sizes[seat] = Small(needed.count_ones())
+    idle[seat] = tails.positions(@candidates.tails[seat]) & ~needed
+    pruning |= seat_if(idle[seat] != 0, seat)
+    better |= seat_if(needed.count_ones() < @best_sizes[seat], seat)
+  })
+
+  while pruning != 0 {
+    each_seat(replace(edit pruning, 0), seat => {
+      tails.remove(edit @tails[seat], u8(idle[seat].trailing_zeros()))
+      idle[seat] = masks.clear_first_set_bit(idle[seat]) >> 1
+      pruning |= seat_if(idle[seat] != 0, seat)
+    })
+  }
+
+  better
+}
