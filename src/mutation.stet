@@ -169,15 +169,24 @@ inline fn Mutations.swap_wires_of(self, seats: Seats, edit candidates: [Tail; se
 // Puts the comparators in layers, with some put off at random, so that cutting the sequence gives a
 // different head each time. Two that share a wire keep their order, so it does the same as before.
 pub fn shuffle_layers(comparators: [Comparator], edit rng: Rng) -> List<Comparator> {
-  var depths = [0; max_hand_size], layered = List<(Int, Comparator)>()
-  for comparator in comparators {
+  var depths = [0; max_hand_size], layers = List.filled(comparators.size, 0)
+  var starts = List.filled(2 * comparators.size + 1, 0)
+  for position, comparator in comparators {
     delay = Int(rng.below(4) == 0)
     depth = max(depths[comparator.low], depths[comparator.high]) + 1 + delay
     depths[comparator.low] = depth
     depths[comparator.high] = depth
-    layered.push((depth, comparator))
+    layers[position] = depth
+    starts[depth] += 1
   }
 
-  layered.sort_by(((depth, _)) => depth)
-  layered.map(((_, comparator)) => comparator)
+  // This is a counting sort, which turns each layer's size into where it starts.
+  var total = 0, layered = copy comparators
+  for edit start in starts { total += replace(edit start, total) }
+  for position, layer in layers {
+    layered[starts[layer]] = comparators[position]
+    starts[layer] += 1
+  }
+
+  layered
 }

@@ -38,11 +38,20 @@ pub type Outputs {
   group_of: [Wire; max_hand_size] = [0; max_hand_size],
   product: Group = Group {},
   best_ranks: List<u16>,
+  // A bit for each input, and how many of those come before each word.
+  inputs: List<u64>,
+  counts_below: List<u32>,
 }
 
 pub fn Outputs.new(hand_size: HandSize) -> Outputs {
-  groups = List.filled(hand_size, Group {})
-  Outputs { hand_size, groups, best_ranks: List.filled(1 << hand_size, 0) }
+  word_count = (1 << hand_size).ceil_div(64)
+  Outputs {
+    hand_size,
+    groups: List.filled(hand_size, Group {}),
+    best_ranks: List.filled(1 << hand_size, 0),
+    inputs: List.filled(word_count, 0),
+    counts_below: List.filled(word_count, 0),
+  }
 }
 
 // Replaces `patterns` with all that can come out of the head. They're in the order described above
@@ -65,14 +74,14 @@ pub simd fn Outputs.find(
   for wire in 1..@hand_size { _ = @join(0, Wire(wire)) }
   edit whole = @groups[@group_of[0]]
   whole.drop_duplicates(edit @best_ranks)
-  if whole.size > max_unordered {
-    @product.resize(whole.size)
-    sort_by_input(edit whole.entries[..whole.size], edit @product.entries[..whole.size])
-  }
-
+  entries = whole.entries[..whole.size]
   patterns.clear()
-  patterns.grow_to(whole.size, 0)
-  for position, edit pattern in patterns { pattern = u16.wrap(whole.entries[position]) }
+  patterns.grow_to(entries.size, 0)
+  if entries.size > max_unordered {
+    order_by_input(entries, edit @inputs, edit @counts_below, edit patterns)
+  } else {
+    for position, entry in entries { patterns[position] = u16.wrap(entry) }
+  }
 }
 
 // Each wire starts alone, with a zero or a one on it.
@@ -173,28 +182,30 @@ simd fn Group.drop_duplicates(edit self, edit best_ranks: [u16]) {
   (@size, @steps) = (kept, 0)
 }
 
-// A radix sort, on the input's low byte and then its high one.
-fn sort_by_input(edit entries: [Entry], edit spare: [Entry]) {
-  var low_starts = [u32(0); 256], high_starts = [u32(0); 256]
+// No two entries have the same input, so an entry's place is the number of inputs below its own.
+simd fn order_by_input(
+  entries: [Entry],
+  edit inputs: [u64],
+  edit counts_below: [u32],
+  edit patterns: [Pattern],
+) {
+  require counts_below.size == inputs.size
+
+  inputs.fill(0)
   for entry in entries {
-    low_starts[u8.wrap(entry >> input_shift)] += 1
-    high_starts[u8.wrap(entry >> (input_shift + 8))] += 1
+    input = u16.wrap(entry >> input_shift)
+    inputs[input / 64] |= u64(1) << (input % 64)
   }
 
-  var low_total: u32 = 0, high_total: u32 = 0
-  for byte in 0..256 {
-    low_total += replace(edit low_starts[byte], low_total)
-    high_total += replace(edit high_starts[byte], high_total)
+  var count: u32 = 0
+  for word, bits in inputs {
+    counts_below[word] = count
+    count += u32(bits.count_ones())
   }
 
-  distribute(entries, input_shift, edit low_starts, edit spare)
-  distribute(spare, input_shift + 8, edit high_starts, edit entries)
-}
-
-inline fn distribute(from: [Entry], shift: Int, edit starts: [u32; 256], edit to: [Entry]) {
-  for entry in from {
-    edit start = starts[u8.wrap(entry >> shift)]
-    to[start] = entry
-    start += 1
+  for entry in entries {
+    input = u16.wrap(entry >> input_shift)
+    lower = inputs[input / 64] & ((u64(1) << (input % 64)) - 1)
+    patterns[Int(counts_below[input / 64]) + lower.count_ones()] = u16.wrap(entry)
   }
 }
