@@ -1,6 +1,6 @@
 // Many hands side by side, so that one vector instruction takes a step in all of them.
 import masks
-import ./network { HandSize, Network, Tile, Wire, max_hand_size }
+import ./network { Comparator, HandSize, Network, Tile, max_hand_size, tile_after }
 
 pub const column_count = 64
 
@@ -15,12 +15,19 @@ pub type Columns = [Row; max_hand_size]
 pub fn empty() -> Columns { [[0; column_count]; max_hand_size] }
 
 pub fn hand_in(columns: Columns, column: Column, hand_size: HandSize) -> List<Tile> {
+  claim result.size == hand_size
+  claim every wire in 0..hand_size { result[wire] == columns[wire][column] }
+
   List.filled_by(hand_size, wire => columns[wire][column])
 }
 
 // Does what `Network.run` does, to every hand.
 pub simd fn run(network: Network, edit columns: Columns) {
-  for comparator in network.comparators {
+  claim holds(columns, network.comparators, old columns, network.hand_size)
+
+  for done, comparator in network.comparators {
+    invariant holds(columns, network.comparators[..done], old columns, network.hand_size)
+
     (low, high) = (load(columns[comparator.low]), load(columns[comparator.high]))
     for k in 0..column_count { columns[comparator.low][k] = min(low[k], high[k]) }
     for k in 0..column_count { columns[comparator.high][k] = max(low[k], high[k]) }
@@ -65,7 +72,23 @@ pub simd fn repeats(columns: Columns, hand_size: HandSize) -> u64 {
 
 // Copies a row into registers. A plain copy would be read from memory again at each use.
 inline fn load(row: Row) -> Row {
+  claim result == row
+
   var loaded: Row = [0; column_count]
   for k in 0..column_count { loaded[k] = row[k] }
   loaded
+}
+
+// Each column has what the comparators make of the hand that was dealt there.
+pub spec fn holds(
+  columns: Columns,
+  comparators: [Comparator],
+  dealt: Columns,
+  hand_size: HandSize,
+) -> Bool {
+  every column in 0..column_count {
+    every wire in 0..hand_size {
+      columns[wire][column] == tile_after(comparators, hand_in(dealt, column, hand_size), wire)
+    }
+  }
 }

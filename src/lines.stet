@@ -7,6 +7,7 @@ import cpu/simd512
 import ./columns { Column, Columns, column_count }
 import ./hands
 import ./network { HandSize, Tile, max_hand_size }
+import ./sorting
 import ./zero_one { Verified }
 
 // The longest line that's printed has three digits and a separator for each tile.
@@ -34,9 +35,12 @@ pub fn sort(verified: Verified, edit text: [u8]) -> Sorted {
   var tiles = columns.empty(), printed = [u8(0); column_count * window_size]
   var read_to: Size = 0, written_to: Size = 0, hand_count: Size = 0
   loop {
+    invariant hand_count <= read_to <= text.size
+
     (count, end) = read_hands(text, read_to, hand_size, edit tiles)
-    columns.run(verified.network, edit tiles)
+    sorting.sort_columns(verified, edit tiles)
     size = print_hands(tiles, count, hand_size, edit printed)
+    if written_to + size > end { panic("the output has overtaken the input") }
     text[written_to..written_to + size].copy_from(printed[..size])
     (read_to, written_to, hand_count) = (end, written_to + size, hand_count + count)
     if count < column_count { break }
@@ -53,9 +57,14 @@ simd fn read_hands(
   hand_size: HandSize,
   edit tiles: Columns,
 ) -> (Size, Size) {
+  require from <= text.size
+  claim result.0 <= column_count and from + result.0 <= result.1 <= text.size
+
   simd512.enable()
   var at = from, numbers = [u8(0); window_size + 1]
   for column in 0..column_count {
+    invariant from + column <= at <= text.size
+
     if text.slice(at, at + window_reach) is some(window)
         and read_usual_line(window, hand_size, column, edit numbers, edit tiles) is some(size) {
       at += size
@@ -77,6 +86,7 @@ inline fn read_usual_line(
   edit tiles: Columns,
 ) -> Size? {
   require window.size == window_reach
+  claim if result is some(size) { 1 <= size <= window.size }
 
   newlines = masks.bitmask_x64(k => window[k] == '\n')
   line = ~newlines & (newlines -% 1)
@@ -112,6 +122,8 @@ inline fn read_usual_line(
 
 // Returns the size of the text's first line, or none if there isn't one or it isn't a hand.
 fn read_any_line(text: [u8], hand_size: HandSize, column: Column, edit tiles: Columns) -> Size? {
+  claim if result is some(size) { 1 <= size <= text.size }
+
   end = try text.find('\n')
   var hand = [Tile(0); max_hand_size]
   if not hands.parse(text[..end], edit hand[..hand_size]) { return none }

@@ -1,5 +1,4 @@
 import sim
-import ./sorting
 import ./standard
 
 // The plain version reads, sorts and prints one line at a time.

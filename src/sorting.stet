@@ -1,13 +1,48 @@
 // Sorts hands with a verified network, and proves the zero-one principle: a network that sorts
 // every hand of zeros and ones sorts every hand.
+import ./columns { Columns, column_count, hand_in }
 import ./network { Comparator, Network, Tile, max_hand_size, tile_after }
 import ./zero_one { Verified, bit_after, passes, passes_every_input }
 
+// Sorts the hand in every column.
+pub fn sort_columns(verified: Verified, edit hands: Columns) {
+  claim every column in 0..column_count {
+    hand_in(hands, column, verified.network.hand_size)
+      == hand_in(old hands, column, verified.network.hand_size).sorted()
+  }
+
+  spec dealt = hands
+  spec size = verified.network.hand_size
+  columns.run(verified.network, edit hands)
+  prove every column in 0..column_count {
+    hand_in(hands, column, size) == hand_in(dealt, column, size).sorted()
+  } by {
+    prove hand_in(hands, column, size) == sorted_alone(verified, hand_in(dealt, column, size))
+  }
+}
+
+// What the plain version makes of a hand, which ties a network's meaning to the sorted hand.
+spec fn sorted_alone(verified: Verified, dealt: [Tile]) -> List<Tile> {
+  require dealt.size == verified.network.hand_size
+  claim result == dealt.sorted()
+  claim every wire in 0..dealt.size {
+    result[wire] == tile_after(verified.network.comparators, dealt, wire)
+  }
+
+  var hand = copy dealt
+  sort(verified, edit hand)
+  hand
+}
+
+// The plain version, for one hand.
 pub fn sort(verified: Verified, edit hand: [Tile]) {
   require hand.size == verified.network.hand_size
   claim hand.is_sorted()
   claim is_permutation(hand, old hand)
   claim hand == (old hand).sorted()
+  claim every wire in 0..hand.size {
+    hand[wire] == tile_after(verified.network.comparators, old hand, wire)
+  }
 
   spec dealt = hand
   verified.network.run(edit hand)
