@@ -37,20 +37,57 @@ pub simd fn run(network: Network, edit columns: Columns) {
 // Each tile sinks past the larger ones before it. In a hand where it has already come to rest, the
 // remaining steps change nothing.
 pub simd fn insertion_sort(edit columns: Columns, hand_size: HandSize) {
+  claim every column in 0..column_count {
+    hand_in(columns, column, hand_size) == hand_in(old columns, column, hand_size).sorted()
+  }
+
   // These loops have fixed bounds, so they're unrolled and the rows stay in registers.
   var rows = columns
   for next in 1..max_hand_size {
+    invariant has_same_tiles(rows, columns, hand_size)
+    invariant is_ordered_but(rows, min(next, hand_size) - 1, 0)
+
     if next < hand_size {
       for at in reverse 0..next {
-        for k in 0..column_count {
-          (a, b) = (rows[at][k], rows[at + 1][k])
-          (rows[at][k], rows[at + 1][k]) = (min(a, b), max(a, b))
-        }
+        invariant has_same_tiles(rows, columns, hand_size)
+        invariant is_ordered_but(rows, next, at)
+
+        order_neighbors(edit rows, at, hand_size)
       }
     }
   }
 
+  prove every column in 0..column_count { hand_in(rows, column, hand_size).is_sorted() }
   columns = rows
+}
+
+inline fn order_neighbors(edit rows: Columns, at: Int, hand_size: HandSize) {
+  require 0 <= at < hand_size - 1
+  claim has_same_tiles(rows, old rows, hand_size)
+  claim every wire in 0..max_hand_size {
+    wire == at or wire == at + 1 or rows[wire] == (old rows)[wire]
+  }
+
+  claim every k in 0..column_count {
+    rows[at][k] == min((old rows)[at][k], (old rows)[at + 1][k])
+      and rows[at + 1][k] == max((old rows)[at][k], (old rows)[at + 1][k])
+  }
+
+  spec before = rows
+  for k in 0..column_count {
+    (a, b) = (rows[at][k], rows[at + 1][k])
+    (rows[at][k], rows[at + 1][k]) = (min(a, b), max(a, b))
+  }
+
+  prove every k in 0..column_count {
+    is_permutation(hand_in(rows, k, hand_size), hand_in(before, k, hand_size))
+  } by {
+    if before[at][k] <= before[at + 1][k] {
+      prove hand_in(rows, k, hand_size) == hand_in(before, k, hand_size)
+    } else {
+      prove hand_in(rows, k, hand_size) == hand_in(before, k, hand_size).swapped(at, at + 1)
+    }
+  }
 }
 
 // Returns a bit for each column, which is set if the two have different hands there.
@@ -89,6 +126,23 @@ pub spec fn holds(
   every column in 0..column_count {
     every wire in 0..hand_size {
       columns[wire][column] == tile_after(comparators, hand_in(dealt, column, hand_size), wire)
+    }
+  }
+}
+
+spec fn has_same_tiles(a: Columns, b: Columns, hand_size: HandSize) -> Bool {
+  every column in 0..column_count {
+    is_permutation(hand_in(a, column, hand_size), hand_in(b, column, hand_size))
+  }
+}
+
+// Up to the wire `last`, each hand is in order, but for a tile that's still sinking.
+spec fn is_ordered_but(rows: Columns, last: Int, sinking: Int) -> Bool {
+  require last < max_hand_size
+
+  every column in 0..column_count {
+    every i in 0..=last {
+      every j in i..=last { j == sinking or rows[i][column] <= rows[j][column] }
     }
   }
 }
