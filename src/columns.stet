@@ -82,9 +82,7 @@ inline fn order_neighbors(edit rows: Columns, at: Int, hand_size: HandSize) {
   prove every k in 0..column_count {
     is_permutation(hand_in(rows, k, hand_size), hand_in(before, k, hand_size))
   } by {
-    if before[at][k] <= before[at + 1][k] {
-      prove hand_in(rows, k, hand_size) == hand_in(before, k, hand_size)
-    } else {
+    if before[at][k] > before[at + 1][k] {
       prove hand_in(rows, k, hand_size) == hand_in(before, k, hand_size).swapped(at, at + 1)
     }
   }

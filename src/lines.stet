@@ -35,8 +35,6 @@ pub fn sort(verified: Verified, edit text: [u8]) -> Sorted {
   var tiles = columns.empty(), printed = [u8(0); column_count * window_size]
   var read_to: Size = 0, written_to: Size = 0, hand_count: Size = 0
   loop {
-    invariant hand_count <= read_to <= text.size
-
     (count, end) = read_hands(text, read_to, hand_size, edit tiles)
     sorting.sort_columns(verified, edit tiles)
     size = print_hands(tiles, count, hand_size, edit printed)
@@ -63,8 +61,6 @@ simd fn read_hands(
   simd512.enable()
   var at = from, numbers = [u8(0); window_size + 1]
   for column in 0..column_count {
-    invariant from + column <= at <= text.size
-
     if text.slice(at, at + window_reach) is some(window)
         and read_usual_line(window, hand_size, column, edit numbers, edit tiles) is some(size) {
       at += size

@@ -51,8 +51,8 @@ pub fn sort(verified: Verified, edit hand: [Tile]) {
   }
 }
 
-// The reference that a routine has to match. It has the same last claim as `sort`, so the two agree
-// on every hand.
+// The reference that a routine has to match. Like `sort`, it claims to give the sorted hand, so the
+// two agree on every hand. A trial uses `columns.insertion_sort`, which claims the same.
 pub fn insertion_sort(edit hand: [Tile]) {
   claim hand.is_sorted()
   claim is_permutation(hand, old hand)
@@ -61,6 +61,7 @@ pub fn insertion_sort(edit hand: [Tile]) {
   for next in 0..hand.size {
     var at = next
     while at > 0 and hand[at - 1] > hand[at] {
+      // Tiles only trade places, and all are in order but the one that's sinking.
       invariant 0 <= at <= next and is_permutation(hand, old hand)
       invariant every i in 0..=next {
         every j in i..=next { j == at or hand[i] <= hand[j] }
