@@ -21,6 +21,18 @@ if command -v taskset > /dev/null; then
   taskset -c "$core" "$PROGRAM" search 16 | cmp - 16.h
 fi
 
+# These answers are the plain versions', on enough walks to take turns in a team, and enough hands to
+# meet draws that are in doubt.
+for cores in 1 3; do
+  test "$(STET_CORES=$cores "$PROGRAM" search 14 --budget 2034567 --seed 9 | cksum)" = "1227647456 4639"
+done
+"$PROGRAM" trial 14.h --hands 50000000 | grep -F '(50,000,000 dealt, 31,373,443 with duplicates)'
+
+# Hands come out in the order that they went in, though the cores share them.
+awk 'BEGIN { for (n = 0; n < 1000000; n++) print 255, n % 251, 0 }' > numbered
+awk '{ print 0, $2, 255 }' numbered > expected
+"$PROGRAM" sort 3.h < numbered | cmp - expected
+
 # A million hands go through a pipe.
 yes '9 255 9 0 12 11 10 8 7 6 5 4 3 2 1 0' | head -n 1000000 | timeout 20 "$PROGRAM" sort 16.h > sorted
 test "$(wc -l < sorted)" -eq 1000000
