@@ -7,7 +7,6 @@
 //
 // What becomes of one candidate can't be predicted. So each stage works out the set of seats that
 // need the next, and no loop branches on a single seat's fate.
-import hint
 import masks
 import cpu/simd512
 import ./batches { Batch, Offset, Row, Rows, batch_size, max_pairs, offset_of, words_per_row }
@@ -56,7 +55,6 @@ pub fn Candidates.set_patterns(edit self, seat: Seat, patterns: [Pattern], hand_
 // whose tails now sort.
 pub simd fn Candidates.complete(edit self, seats: Seats, edit rngs: Generators) -> Seats {
   simd512.enable()
-  hint.no_inline()
   for seat, edit bench in @benches {
     for k in 0..max_tail_size { bench.lows[k] = offset_of(low_wire(@tails[seat][k])) }
     for k in 0..max_tail_size { bench.highs[k] = offset_of(high_wire(@tails[seat][k])) }
@@ -86,7 +84,6 @@ pub inline fn Candidates.needed(self, seat: Seat) -> u64 {
 // A comparator has to wait for the ones before it, so up to four tails take their steps in turn.
 simd fn Candidates.run(edit self, seats: Seats, batch: u16) {
   simd512.enable()
-  hint.no_inline()
   each_seat(seats, seat => batches.load(edit @benches[seat].rows, @batches[seat][batch].patterns))
 
   var rest = seats
@@ -127,7 +124,6 @@ inline fn Candidates.run_next<n>(edit self, edit waiting: Seats) {
 // Returns whether any of the seats has a misplaced wire.
 simd fn Candidates.find_misplaced(edit self, seats: Seats, batch: u16) -> Bool {
   simd512.enable()
-  hint.no_inline()
   var all: u64 = 0
   each_seat(seats, seat => {
     @misplaced[seat] = batches.misplaced(@benches[seat].rows, @batches[seat][batch].sorted)
@@ -146,7 +142,6 @@ simd fn Candidates.mend_or_drop(
   edit rngs: Generators,
 ) -> Seats {
   simd512.enable()
-  hint.no_inline()
   var dropped: Seats = 0
   loop {
     counts = smalls(seat => u64(@misplaced[seat].count_ones()))
@@ -174,7 +169,6 @@ simd fn Candidates.mend_or_drop(
 // Adds a comparator to each seat's tail, chosen among the pairs of wires that are out of order.
 simd fn Candidates.mend(edit self, seats: Seats, batch: u16, edit rngs: Generators) {
   simd512.enable()
-  hint.no_inline()
   var pairs = [Step(0); max_pairs]
   each_seat(seats, seat => {
     edit rows = @benches[seat].rows
@@ -205,7 +199,6 @@ inline fn Candidates.mend_neighbors(edit self, seats: Seats, edit rngs: Generato
 // skipped. Returns the seats that it could do that for. The rest have to be mended the long way.
 simd fn Candidates.drop(self, seats: Seats, edit rngs: Generators) -> Seats {
   simd512.enable()
-  hint.no_inline()
   skipping = seats & seats_where(seat => @rooms[seat] <= max_skipped)
   choices = smalls(seat => if has_seat(skipping, seat) { @rooms[seat] } else { 0 })
   if rngs.skip_choices(choices) { skipping } else { seats & seats_where(seat => @rooms[seat] == 0) }

@@ -3,7 +3,6 @@
 // A hand is drawn a tile at a time, by swapping one of the rest of the pool to the front. Each
 // table has its own pool and its own random numbers, and gets the hands that it would if it were
 // alone.
-import hint
 import random { Rng }
 import ./columns { Columns, column_count }
 import ./network { HandSize, Tile, max_hand_size }
@@ -107,7 +106,6 @@ inline fn Tables.draw_tiles(edit self, position: Int) -> u64 {
 }
 
 fn Tables.pick_again(edit self) {
-  hint.no_inline()
   for table in 0..table_count {
     [a, b, c, d] = @generators
     rng = Rng.from_stand_in((a[table], b[table], c[table], d[table]))

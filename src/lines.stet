@@ -1,7 +1,6 @@
 // Sorts hands that are given as lines of text, many at a time.
 must only panic explicitly
 
-import hint
 import masks
 import cpu/simd512
 import ./columns { Column, Columns, column_count }
@@ -136,7 +135,6 @@ simd fn print_hands(
 ) -> Size {
   require count <= column_count
 
-  hint.no_inline()
   var at: Size = 0
   for column in 0..count {
     edit line = printed[at..at + window_size]

@@ -2,7 +2,6 @@
 //
 // The choices for all the seats are drawn together, and then the seats are visited one kind of
 // mutation at a time, which spares the processor from guessing each one's kind.
-import hint
 import masks
 import random { Rng }
 import cpu/simd512
@@ -48,14 +47,12 @@ pub simd fn Plans.draw(edit self, tail_sizes: Smalls, hand_size: HandSize, edit 
   require hand_size >= 2
 
   simd512.enable()
-  hint.no_inline()
   var guesser = rngs.load(), doubts: u64 = 0
   @draw_by(tail_sizes, hand_size, bounds => guesser.guess_below(bounds, edit doubts))
   if doubts == 0 { rngs = guesser } else { @draw_exactly(tail_sizes, hand_size, edit rngs) }
 }
 
 fn Plans.draw_exactly(edit self, tail_sizes: Smalls, hand_size: HandSize, edit rngs: Generators) {
-  hint.no_inline()
   @draw_by(tail_sizes, hand_size, bounds => rngs.below(bounds))
 }
 
@@ -113,7 +110,6 @@ inline fn chooses_other_wire(kind: Small) -> Bool {
 // Mutates these seats' tails, after which they may no longer sort.
 pub simd fn Plans.apply(self, seats: Seats, edit candidates: [Tail; seat_count]) {
   simd512.enable()
-  hint.no_inline()
   for turn in @turns {
     each_seat(seats & turn.seats_with(remove), seat => {
       tails.remove(edit candidates[seat], turn.at[seat])

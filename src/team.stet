@@ -1,6 +1,5 @@
 // Runs walks on one core. They take turns to sit in a team for a round, and the team's walks try
 // their candidates in step. Nothing that a walk does depends on the others in its team.
-import hint
 import masks
 import random { Rng }
 import cpu/simd512
@@ -126,7 +125,6 @@ fn Team.sit(edit self, seat: Seat, edit walk: Walk) {
 // Tries one candidate for each walk, and returns the seats whose tails now beat their best.
 simd fn Team.try_candidates(edit self) -> Seats {
   simd512.enable()
-  hint.no_inline()
   @plans.draw(@tail_sizes, @hand_size, edit @rngs)
   @limits = smalls(seat => {
     (uphill, level) = (Small(@best_sizes[seat] + 1), @tail_sizes[seat])
