@@ -18,7 +18,7 @@ and ones, and prints it as a branch-free C function. It doesn't claim that no ne
     1 1 2 3 4 5 6 7 8 9 9 10 11 12 33 64
 
 The options shown are the defaults, and the budget is the number of candidates to try. On four
-cores, that search takes about 0.2 s and that trial 0.1 s. The exit code is 1 if a routine or a
+cores, that search takes about 0.06 s and that trial 0.01 s. The exit code is 1 if a routine or a
 hand is wrong, and 2 for a wrong command line or a file that can't be read or written.
 
 A tile is any byte. `trial` deals from a rummy set of 106, where a tile is 16 × color + rank, with
@@ -54,11 +54,30 @@ is dropped at the first one that there's no room to mend. Comparators that never
 Those match the shortest known, and each of the seeds 0 to 99 reached them. A budget of 50,000
 usually comes within one. Up to 8 tiles, the standard network can't be beaten.
 
+## Speed
+| On four cores with AVX-512 | Time | Memory |
+|-|-|-|
+| A search of 10 million candidates, for 13 to 16 tiles | 0.3 to 0.4 s | up to 4.2 MB |
+| A trial of 50 million 14-tile hands | 0.16 s | 2 MB |
+| A sort of 10 million 14-tile hands (400 MB), from a file to a file | 0.11 s | 4.5 MB |
+
+Without AVX-512, the answers are the same, and take up to about twice as long.
+
+- `search` runs up to sixteen independent walks in step on each core (src/team.stet). A candidate
+  with more misplaced wires than its mends could fix is dropped without trying them.
+- `trial` and `sort` put 64 hands through the network at once (src/columns.stet).
+- `sort` shares its input among the cores in pieces, and reads a usual line in one step. A line of
+  over 64 bytes, or with a tile of over three digits, is read in a slower way.
+
+The tests keep a plain version of each, which the fast one has to match exactly, down to the random
+numbers that it uses. A change to the search has to be made in src/plain.tests too.
+
 ## What's proved
 - `search` prints a routine only for a network that has passed the zero-one check.
 - That check passes a network exactly when it orders every hand of zeros and ones.
 - A network that passes, run by this tool, orders every hand of bytes exactly as insertion sort
-  does, and keeps every tile, including duplicates.
+  does, and keeps every tile, including duplicates. That's proved of the code that runs 64 hands at
+  once, and of the insertion sort that `trial` compares it with.
 
 ## What's checked at run time
 - Before a routine is printed, it's read back, and has to give the network that was checked.
@@ -68,7 +87,8 @@ usually comes within one. Up to 8 tiles, the standard network can't be beaten.
 - That the text means the same to a C compiler as to this tool. Routines of every size are compiled
   and compared with insertion sort, and their machine code is searched for branches. Another
   compiler, or one that isn't optimizing, may turn a minimum into a branch.
-- The search: that its winner sorts, that a seed repeats on any number of cores, that a larger
-  budget never does worse, and how short and fast its results are. If its winner ever failed the
-  check, the program would panic and print no routine.
-- Reading routines, reading and printing hands, and dealing.
+- The search: that it takes the plain version's steps, that its winner sorts, that a seed repeats on
+  any number of cores, that a larger budget never does worse, and how short and fast its results
+  are. If its winner ever failed the check, the program would panic and print no routine.
+- Reading routines, reading and printing hands, keeping `sort`'s lines in order, dealing, and a
+  trial's comparing and counting.
