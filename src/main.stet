@@ -9,6 +9,7 @@ import ./network { HandSize, Network }
 import ./pieces { Pieces, SpareBuffers, Spares }
 import ./routine
 import ./search { Budget }
+import ./standard
 import ./trial { HandCount }
 import ./zero_one { Verified }
 
@@ -33,6 +34,19 @@ data TrialOptions {
 Command is cli.Cli
 SearchOptions is cli.Cli
 TrialOptions is cli.Cli
+
+// What `search` prints reads back as a network that sorts hands of the size on the command line,
+// and is no longer than the standard one.
+claim before io.write_stdout(bytes) {
+  last cli.read<Command>(_, _, _, _, _) returned command
+    and (command is not :search(hand_size, _) or any routine.emit(_, _) returned text {
+      bytes == text.bytes
+        and routine.read(text) returns network
+        and zero_one.passes_every_input(network)
+        and network.hand_size == hand_size
+        and network.comparators.size <= standard.pairwise(hand_size).comparators.size
+    })
+}
 
 // A routine or a hand that's wrong.
 type Rejected { message: Text }

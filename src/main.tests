@@ -1,6 +1,5 @@
 // These tests run the real main on a simulated machine.
 import server/scenarios { CommandResult, run_command, write_file }
-import ./standard
 
 fn standard_routine(hand_size: network.HandSize) -> Text {
   routine.emit(zero_one.verify(standard.pairwise(hand_size)), "The standard network.")

@@ -9,7 +9,7 @@
 // all that a smaller one does.
 import parallel
 import random
-import ./network { HandSize, Network }
+import ./network { Comparator, HandSize, Network }
 import ./standard
 import ./team { Walk }
 
@@ -26,16 +26,19 @@ const max_share = 64
 // Returns the shortest network that it finds. Of those that tie, it's the earliest walk's. The
 // number of cores decides only how the work is divided.
 pub fn search(hand_size: HandSize, budget: Budget, seed: u64, cores: CoreCount = 1) -> Network {
+  claim result.hand_size == hand_size
+  claim result.comparators.size <= standard.pairwise(hand_size).comparators.size
+
   start = standard.pairwise(hand_size)
   if hand_size == 1 or budget == 0 { return start }
 
   walk_count = budget.ceil_div(candidates_per_walk)
   share_count = min(walk_count.ceil_div(max_share).round_up(cores), walk_count)
   (share_size, left_over) = (walk_count / share_count, walk_count % share_count)
-  parallel.fold(
+  shortest = parallel.fold(
     share_count,
     min(share_count, 16 * cores),
-    start,
+    start.comparators,
     (edit best, share) => {
       first = share * share_size + min(share, left_over)
       var walks = List.filled_by(share_size + Int(share < left_over), index => {
@@ -44,15 +47,17 @@ pub fn search(hand_size: HandSize, budget: Budget, seed: u64, cores: CoreCount =
       })
 
       team.run(edit walks, hand_size)
-      for walk in walks {
-        // allow(slow-guard): the wires are checked just once for each walk.
-        keep_shorter(edit best, Network { hand_size, comparators: walk.best })
-      }
+      for walk in walks { keep_shorter(edit best, walk.best) }
     },
     (edit best, take later) => keep_shorter(edit best, later),
   )
+
+  if shortest.size >= start.comparators.size { return start }
+
+  // allow(slow-guard): the wires are checked just once for each search.
+  Network { hand_size, comparators: shortest }
 }
 
-fn keep_shorter(edit best: Network, take other: Network) {
-  if other.comparators.size < best.comparators.size { best = other }
+fn keep_shorter(edit best: List<Comparator>, take other: List<Comparator>) {
+  if other.size < best.size { best = other }
 }

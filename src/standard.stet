@@ -4,6 +4,8 @@ import ./network { Comparator, HandSize, Network, Wire, max_hand_size }
 // Returns Parberry's pairwise sorting network. It's as short as Batcher's, and a better place to
 // start, since its first four layers are those of the shortest networks known for 14 to 16 tiles.
 pub fn pairwise(hand_size: HandSize) -> Network {
+  claim result.hand_size == hand_size
+
   var pairs = List<(Int, Int)>()
 
   // Order pairs of wires, then pairs of those pairs, and so on.

@@ -28,6 +28,19 @@ for cores in 1 3; do
 done
 "$PROGRAM" trial 14.h --hands 50000000 | grep -F '(50,000,000 dealt, 31,373,443 with duplicates)'
 
+# A larger budget gives the same steps or fewer, starting from the standard network. These budgets
+# lie on both sides of where a round, a walk and a team's seats run out.
+for size in 12 13 16; do
+  for budget in 0 1 250 251 5000 49999 50000 50001 150000 800000 800001; do
+    "$PROGRAM" search $size --budget $budget --seed 5 2> /dev/null | grep -v '^//' > more
+    grep -qF "sort_hand_$size(" more
+    if [ $budget != 0 ]; then
+      cmp -s less more || test "$(wc -l < more)" -lt "$(wc -l < less)"
+    fi
+    mv more less
+  done
+done
+
 # Hands come out in the order that they went in, though the cores share them.
 awk 'BEGIN { for (n = 0; n < 1000000; n++) print 255, n % 251, 0 }' > numbered
 awk '{ print 0, $2, 255 }' numbered > expected
