@@ -34,14 +34,13 @@ pub fn search(hand_size: HandSize, budget: Budget, seed: u64, cores: CoreCount =
 
   walk_count = budget.ceil_div(candidates_per_walk)
   share_count = min(walk_count.ceil_div(max_share).round_up(cores), walk_count)
-  (share_size, left_over) = (walk_count / share_count, walk_count % share_count)
   shortest = parallel.fold(
     share_count,
     min(share_count, 16 * cores),
     start.comparators,
     (edit best, share) => {
-      first = share * share_size + min(share, left_over)
-      var walks = List.filled_by(share_size + Int(share < left_over), index => {
+      first = first_walk(share, share_count, walk_count)
+      var walks = List.filled_by(first_walk(share + 1, share_count, walk_count) - first, index => {
         candidates = min(budget - (first + index) * candidates_per_walk, candidates_per_walk)
         Walk.new(start, candidates, random.stream(seed, first + index))
       })
@@ -56,6 +55,23 @@ pub fn search(hand_size: HandSize, budget: Budget, seed: u64, cores: CoreCount =
 
   // allow(slow-guard): the wires are checked just once for each search.
   Network { hand_size, comparators: shortest }
+}
+
+// A share has the walks from its own first up to the next share's.
+fn first_walk(share: Int, share_count: Int, walk_count: Int) -> Int {
+  require 0 <= share <= share_count, 1 <= share_count <= walk_count
+
+  share * (walk_count / share_count) + min(share, walk_count % share_count)
+}
+
+// However many shares the cores call for, each walk is in exactly one, and they're in order.
+pub proof fn shares_cover_the_walks(share_count: Int, walk_count: Int) {
+  require 1 <= share_count <= walk_count
+  claim first_walk(0, share_count, walk_count) == 0
+  claim first_walk(share_count, share_count, walk_count) == walk_count
+  claim every share in 0..share_count {
+    first_walk(share, share_count, walk_count) < first_walk(share + 1, share_count, walk_count)
+  }
 }
 
 fn keep_shorter(edit best: List<Comparator>, take other: List<Comparator>) {
