@@ -3,8 +3,8 @@ must only panic explicitly
 
 import masks
 import cpu/simd512
-import ./columns { Column, Columns, column_count }
-import ./hands
+import ./columns { Column, Columns, column_count, hand_in }
+import ./hands { line_for, spaced }
 import ./network { HandSize, Tile, max_hand_size }
 import ./sorting
 import ./zero_one { Verified }
@@ -134,32 +134,71 @@ simd fn print_hands(
   edit printed: [u8; column_count * window_size],
 ) -> Size {
   require count <= column_count
+  claim result <= printed.size and printed[..result] == lines_for(tiles, count, hand_size)
 
   var at: Size = 0
   for column in 0..count {
-    edit line = printed[at..at + window_size]
-    var size = 0
-    for wire in 0..max_hand_size {
-      if wire < hand_size {
-        spelling = spellings[tiles[wire][column]]
-        line.store_le32(size, spelling.bytes)
-        size += spelling.size
-      }
-    }
+    invariant at <= column * window_size and printed[..at] == lines_for(tiles, column, hand_size)
 
-    line[size - 1] = '\n'
-    at += size
+    at += print_hand(tiles, column, hand_size, edit printed[at..at + window_size])
   }
 
   at
 }
 
-fn make_spellings() -> [Spelling; 256] {
-  var all = [Spelling { bytes: 0, size: 0 }; 256]
-  for tile, edit spelling in all {
-    text = "{tile} "
-    spelling = Spelling { bytes: u32(text.bytes.load_le64_padded()), size: u32(text.size) }
+// Returns the size of the line. What follows it is overwritten too.
+inline fn print_hand(tiles: Columns, column: Column, hand_size: HandSize, edit line: [u8]) -> Size {
+  require line.size == window_size
+  claim result <= window_size and line[..result] == line_for(hand_in(tiles, column, hand_size))
+
+  spec hand = hand_in(tiles, column, hand_size)
+  var size = 0
+  for wire in 0..max_hand_size {
+    invariant min(wire, hand_size) <= size <= 4 * wire
+    invariant line[..size] == spaced(hand[..min(wire, hand_size)])
+
+    if wire < hand_size { size += print_tile(tiles[wire][column], size, edit line) }
   }
 
+  line[size - 1] = '\n'
+  size
+}
+
+inline fn print_tile(tile: Tile, at: Size, edit line: [u8]) -> Size {
+  require at + 4 <= line.size
+  claim 1 <= result <= 4 and line[..at + result] == (old line)[..at] + decimal(tile) + [' ']
+
+  spelling = spellings[tile]
+  line.store_le32(at, spelling.bytes)
+  Size(spelling.size)
+}
+
+fn make_spellings() -> [Spelling; 256] {
+  claim every tile in 0..256 { spells(result[tile], tile) }
+
+  var all = [Spelling { bytes: 0, size: 0 }; 256]
+  for tile in 0..256 { all[tile] = spelling_of(Tile(tile)) }
   all
+}
+
+fn spelling_of(tile: Tile) -> Spelling {
+  claim spells(result, tile)
+
+  text = "{tile} "
+  var bytes = [u8(0); 4]
+  bytes[..text.size].copy_from(text)
+  Spelling { bytes: bytes.load_le32(0), size: u32(text.size) }
+}
+
+spec fn spells(spelling: Spelling, tile: Int) -> Bool {
+  require tile >= 0
+
+  spelling.bytes.le_bytes()[..spelling.size] == decimal(tile) + [' ']
+}
+
+spec fn lines_for(tiles: Columns, count: Int, hand_size: HandSize) -> List<u8> {
+  require 0 <= count <= column_count
+
+  if count == 0 { return [] }
+  lines_for(tiles, count - 1, hand_size) + line_for(hand_in(tiles, count - 1, hand_size))
 }
