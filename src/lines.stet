@@ -1,10 +1,12 @@
 // Sorts hands that are given as lines of text, many at a time.
 must only panic explicitly
 
+part proofs/lines
+
 import masks
 import cpu/simd512
 import ./columns { Column, Columns, column_count, hand_in }
-import ./hands { line_for, spaced }
+import ./hands { is_hand, is_tile, line_for, spaced, tile_of, tiles_in }
 import ./network { HandSize, Tile, max_hand_size }
 import ./sorting
 import ./zero_one { Verified }
@@ -81,43 +83,165 @@ inline fn read_usual_line(
   edit tiles: Columns,
 ) -> Size? {
   require window.size == window_reach
-  claim if result is some(size) { 1 <= size <= window.size }
-
-  newlines = masks.bitmask_x64(k => window[k] == '\n')
-  line = ~newlines & (newlines -% 1)
-  digits = masks.bitmask_x64(k => window[k] -% '0' < 10) & line
-  spaces = masks.bitmask_x64(k => (window[k] == ' ') | (window[k] == '\t') | (window[k] == '\r'))
-
-  // Each byte gets the number that would start there, and is marked if three digits would overflow.
-  // Where no number starts, these are nonsense that nothing reads.
-  var too_large: u64 = 0
-  for k in 0..window_size {
-    (first, second, third) = (window[k] -% '0', window[k + 1] -% '0', window[k + 2] -% '0')
-    of_two = tens[Int(first & 15)] +% second
-    of_three = hundreds[Int(first & 15)] +% tens[Int(second & 15)] +% third
-    numbers[k] = if second > 9 { first } else if third > 9 { of_two } else { of_three }
-    too_large |= if of_two > (if third > 5 { u8(24) } else { 25 }) { u64(1) << k } else { 0 }
+  claim if result is some(size) {
+    1 <= size <= window.size and is_read(window, size, hand_size, tiles, column)
   }
 
-  var starts = digits & ~(digits <<% 1)
-  three_digits = digits & (digits >> 1) & (digits >> 2)
-  unusual = (line & ~digits & ~spaces) | (three_digits & (too_large | (digits >> 3)))
+  claim keeps_other_columns(tiles, old tiles, column)
+
+  newlines = masks.bitmask_x64(k => window[k] == '\n')
+  line = bits_before_first(newlines)
+  digits = masks.bitmask_x64(k => window[k] -% '0' < 10) & line
+  spaces = masks.bitmask_x64(k => (window[k] == ' ') | (window[k] == '\t') | (window[k] == '\r'))
+  too_large = read_numbers(window, edit numbers)
+
+  starts = run_starts(digits)
+  unusual = unusual_bytes(line, digits, spaces, too_large)
   if newlines == 0 or unusual != 0 or starts.count_ones() != hand_size { return none }
 
-  // With a fixed bound, the loop is unrolled.
-  for wire in 0..max_hand_size {
-    if wire < hand_size {
-      tiles[wire][column] = numbers[masks.first_set_bit(starts)]
-      starts = masks.clear_first_set_bit(starts)
+  end = masks.first_set_bit(newlines)
+  prove every k in 0..64 { not has_bit(unusual, k) }
+  prove every k in 0..64 { has_bit(digits, k) == (k < end and window[k].is_digit()) }
+  prove every k in 0..end { window[k].is_digit() != window[k].is_space() }
+  prove every k in 0..end {
+    if has_bit(digits, k) and has_bit(digits, k + 1) and has_bit(digits, k + 2) {
+      not has_bit(too_large, k) and not has_bit(digits, k + 3)
     }
   }
 
-  masks.first_set_bit(newlines) + 1
+  prove every k in 0..end {
+    if window[k].is_digit() { is_tile_at(window[..end], k, numbers[k]) }
+  } by {
+    number_is_tile(window, end, k, numbers[k], has_bit(too_large, k))
+  }
+
+  prove marks_words(starts, window[..end], 0)
+  take_tiles(proof_only(window[..end]), starts, numbers, hand_size, column, edit tiles)
+  end + 1
+}
+
+inline fn bits_before_first(mask: u64) -> u64 {
+  claim every k in 0..64 { has_bit(result, k) == (k < mask.trailing_zeros()) } by bits
+
+  ~mask & (mask -% 1)
+}
+
+inline fn run_starts(mask: u64) -> u64 {
+  claim every k in 0..64 {
+    has_bit(result, k) == (has_bit(mask, k) and not has_bit(mask, k - 1))
+  } by bits
+
+  mask & ~(mask <<% 1)
+}
+
+// Marks each stray byte in the line, and each number that's too large or has over three digits.
+inline fn unusual_bytes(line: u64, digits: u64, spaces: u64, too_large: u64) -> u64 {
+  claim every k in 0..64 {
+    has_bit(result, k)
+      == ((has_bit(line, k) and not has_bit(digits, k) and not has_bit(spaces, k))
+        or (has_bit(digits, k)
+          and has_bit(digits, k + 1)
+          and has_bit(digits, k + 2)
+          and (has_bit(too_large, k) or has_bit(digits, k + 3))))
+  } by bits
+
+  three_digits = digits & (digits >> 1) & (digits >> 2)
+  (line & ~digits & ~spaces) | (three_digits & (too_large | (digits >> 3)))
+}
+
+// Gives each byte the number that would start there, and returns a mask of those where three digits
+// would overflow. Where no number starts, these are nonsense that nothing reads.
+inline fn read_numbers(window: [u8], edit numbers: [u8; window_size + 1]) -> u64 {
+  require window.size == window_reach
+  claim every k in 0..window_size {
+    is_number(window[k], window[k + 1], window[k + 2], numbers[k], has_bit(result, k))
+  }
+
+  var too_large: u64 = 0
+  for k in 0..window_size {
+    invariant every j in k..window_size { not has_bit(too_large, j) }
+    invariant every j in 0..k {
+      is_number(window[j], window[j + 1], window[j + 2], numbers[j], has_bit(too_large, j))
+    }
+
+    (number, overflows) = read_number(window[k], window[k + 1], window[k + 2])
+    numbers[k] = number
+    proof set_bit_if(too_large, k, overflows)
+    too_large |= if overflows { u64(1) << k } else { 0 }
+  }
+
+  too_large
+}
+
+inline fn read_number(a: u8, b: u8, c: u8) -> (u8, Bool) {
+  claim is_number(a, b, c, result.0, result.1)
+
+  (first, second, third) = (a -% '0', b -% '0', c -% '0')
+  of_two = tens[Int(first & 15)] +% second
+  of_three = hundreds[Int(first & 15)] +% tens[Int(second & 15)] +% third
+  number = if second > 9 { first } else if third > 9 { of_two } else { of_three }
+  (number, of_two > (if third > 5 { u8(24) } else { 25 }))
+}
+
+// Copies the number at each start into the column.
+inline fn take_tiles(
+  line: ProofOnly<List<u8>>,
+  starts: u64,
+  numbers: [u8; window_size + 1],
+  hand_size: HandSize,
+  column: Column,
+  edit tiles: Columns,
+) {
+  proved require line.size < window_size
+    and marks_words(starts, line, 0)
+    and starts.count_ones() == hand_size
+  proved require every k in 0..line.size {
+    if not line[k].is_space() { is_tile_at(line, k, numbers[k]) }
+  }
+
+  claim is_hand(line, hand_size) and hand_in(tiles, column, hand_size) == tiles_in(line)
+  claim keeps_other_columns(tiles, old tiles, column)
+
+  spec words = line.word_list()
+  spec var from = 0
+  var left = starts
+
+  // With a fixed bound, the loop is unrolled.
+  for wire in 0..max_hand_size {
+    spec done = min(wire, hand_size)
+
+    invariant keeps_other_columns(tiles, old tiles, column)
+    invariant 0 <= from <= line.size
+      and is_between_words(line, from)
+      and marks_words(left, line, from)
+    invariant left.count_ones() == hand_size - done
+    invariant done <= words.size and line[from..].word_list() == words[done..]
+    invariant every i in 0..done { is_tile(words[i]) and tiles[i][column] == tile_of(words[i]) }
+
+    if wire < hand_size {
+      proof one_bit_fewer(left)
+      spec start = masks.first_set_bit(left)
+      proof first_marked_word(line, from, left, start, masks.clear_first_set_bit(left))
+      spec from = line.word_end(start)
+      prove words[wire] == line[start..from]
+      tiles[wire][column] = numbers[masks.first_set_bit(left)]
+      left = masks.clear_first_set_bit(left)
+    }
+  }
+
+  proof one_bit_fewer(left)
+  proof no_marked_word(line, from)
 }
 
 // Returns the size of the text's first line, or none if there isn't one or it isn't a hand.
 fn read_any_line(text: [u8], hand_size: HandSize, column: Column, edit tiles: Columns) -> Size? {
-  claim if result is some(size) { 1 <= size <= text.size }
+  claim if result is some(size) {
+    1 <= size <= text.size and is_read(text, size, hand_size, tiles, column)
+  } else {
+    not (text.find('\n') is some(end) and is_hand(text[..end], hand_size))
+  }
+
+  claim keeps_other_columns(tiles, old tiles, column)
 
   end = try text.find('\n')
   var hand = [Tile(0); max_hand_size]
@@ -201,4 +325,25 @@ spec fn lines_for(tiles: Columns, count: Int, hand_size: HandSize) -> List<u8> {
 
   if count == 0 { return [] }
   lines_for(tiles, count - 1, hand_size) + line_for(hand_in(tiles, count - 1, hand_size))
+}
+
+// The text's first line takes `size` bytes with its newline, and is the hand that's in the column.
+spec fn is_read(
+  text: [u8],
+  size: Int,
+  hand_size: HandSize,
+  tiles: Columns,
+  column: Column,
+) -> Bool {
+  1 <= size <= text.size
+    and text[size - 1] == '\n'
+    and (every k in 0..size - 1 { text[k] != '\n' })
+    and is_hand(text[..size - 1], hand_size)
+    and hand_in(tiles, column, hand_size) == tiles_in(text[..size - 1])
+}
+
+spec fn keeps_other_columns(tiles: Columns, before: Columns, column: Int) -> Bool {
+  every wire in 0..max_hand_size {
+    every other in 0..column_count { other == column or tiles[wire][other] == before[wire][other] }
+  }
 }
