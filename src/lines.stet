@@ -29,19 +29,45 @@ const spellings: [Spelling; 256] = make_spellings()
 pub data Sorted { hands: Size, size: Size, stopped: Bool }
 
 // Overwrites the start of the text with its hands in order, as far as the first line that isn't a
-// hand or has no newline. A hand is never printed longer than it was given, so the output can't
-// catch up with the input.
+// hand or has no newline.
 pub fn sort(verified: Verified, edit text: [u8]) -> Sorted {
+  claim result.size <= text.size
+    and is_outcome(result, text[..result.size], old text, verified.network.hand_size)
+  claim never panics
+  claim terminates
+
   hand_size = verified.network.hand_size
+  spec given = text
+  spec all = given.parts('\n')
   var tiles = columns.empty(), printed = [u8(0); column_count * window_size]
   var read_to: Size = 0, written_to: Size = 0, hand_count: Size = 0
   loop {
-    (count, end) = read_hands(text, read_to, hand_size, edit tiles)
+    // The output never overtakes the input, so what's still to be read is as it was given.
+    invariant written_to <= read_to <= text.size and text[read_to..] == given[read_to..]
+    invariant hand_count <= read_to
+      and hand_count < all.size
+      and given[read_to..].parts('\n') == all[hand_count..]
+    invariant are_hands(all[..hand_count], hand_size)
+    invariant text[..written_to] == sorted_lines(all[..hand_count])
+    decreases text.size - read_to
+
+    (count, taken) = read_hands(text[read_to..], hand_size, edit tiles)
+    spec batch = all[hand_count..hand_count + count]
+    spec dealt = tiles
+    prove batch == text[read_to..].parts('\n')[..count]
     sorting.sort_columns(verified, edit tiles)
     size = print_hands(tiles, count, hand_size, edit printed)
-    if written_to + size > end { panic("the output has overtaken the input") }
+    prove every column in 0..count {
+      hand_in(tiles, column, hand_size) == tiles_in(batch[column]).sorted()
+    }
+
+    proof prints_sorted_lines(tiles, batch, hand_size)
+    prove size <= taken
+    prove all[..hand_count + count] == all[..hand_count] + batch
+    prove sorted_lines(all[..hand_count + count])
+      == sorted_lines(all[..hand_count]) + sorted_lines(batch)
     text[written_to..written_to + size].copy_from(printed[..size])
-    (read_to, written_to, hand_count) = (end, written_to + size, hand_count + count)
+    (read_to, written_to, hand_count) = (read_to + taken, written_to + size, hand_count + count)
     if count < column_count { break }
   }
 
@@ -49,25 +75,32 @@ pub fn sort(verified: Verified, edit text: [u8]) -> Sorted {
 }
 
 // Fills the columns, unless it comes to the end or to a line that isn't a hand. Returns the number
-// of hands, and where they end.
-simd fn read_hands(
-  text: [u8],
-  from: Size,
-  hand_size: HandSize,
-  edit tiles: Columns,
-) -> (Size, Size) {
-  require from <= text.size
-  claim result.0 <= column_count and from + result.0 <= result.1 <= text.size
+// of hands, and the number of bytes that they take.
+simd fn read_hands(text: [u8], hand_size: HandSize, edit tiles: Columns) -> (Size, Size) {
+  claim result.0 <= column_count and result.0 <= result.1 <= text.size
+  claim has_read(text, result.0, result.1, hand_size, tiles)
+  claim result.0 == column_count or stops_at(text.parts('\n'), result.0, hand_size)
 
   simd512.enable()
-  var at = from, numbers = [u8(0); window_size + 1]
+  var at: Size = 0, numbers = [u8(0); window_size + 1]
   for column in 0..column_count {
-    if text.slice(at, at + window_reach) is some(window)
-        and read_usual_line(window, hand_size, column, edit numbers, edit tiles) is some(size) {
-      at += size
+    invariant column <= at <= text.size and has_read(text, column, at, hand_size, tiles)
+
+    spec before = tiles
+    size = if text.slice(at, at + window_reach) is some(window)
+        and read_usual_line(window, hand_size, column, edit numbers, edit tiles) is some(usual) {
+      prove window[..usual - 1] == text[at..][..usual - 1]
+      usual
     } else {
-      at += read_any_line(text[at..], hand_size, column, edit tiles) else return (column, at)
+      read_any_line(text[at..], hand_size, column, edit tiles) else {
+        proof earlier_hands_stay(text, column, at, hand_size, before, tiles)
+        return (column, at)
+      }
     }
+
+    proof earlier_hands_stay(text, column, at, hand_size, before, tiles)
+    proof one_more_hand(text, column, at, size, hand_size, tiles)
+    at += size
   }
 
   (column_count, at)
@@ -312,6 +345,41 @@ fn spelling_of(tile: Tile) -> Spelling {
   var bytes = [u8(0); 4]
   bytes[..text.size].copy_from(text)
   Spelling { bytes: bytes.load_le32(0), size: u32(text.size) }
+}
+
+// What `sort` has to make of a text. It prints each line's own tiles in order, one line for one,
+// and stops only where it has to.
+pub spec fn is_outcome(sorted: Sorted, output: [u8], text: [u8], hand_size: Int) -> Bool {
+  all = text.parts('\n')
+  stops_at(all, sorted.hands, hand_size)
+    and are_hands(all[..sorted.hands], hand_size)
+    and output == sorted_lines(all[..sorted.hands])
+    and sorted.stopped == (sorted.hands < all.size - 1 or all[sorted.hands].size > 0)
+}
+
+spec fn are_hands(lines: [List<u8>], hand_size: Int) -> Bool {
+  every line in lines { is_hand(line, hand_size) }
+}
+
+spec fn sorted_lines(lines: [List<u8>]) -> List<u8> {
+  lines.flat_map(line => line_for(tiles_in(line).sorted()))
+}
+
+// The last of a text's parts is what follows its last newline.
+spec fn stops_at(parts: [List<u8>], at: Int, hand_size: Int) -> Bool {
+  0 <= at < parts.size and (at == parts.size - 1 or not is_hand(parts[at], hand_size))
+}
+
+// The text's first `count` lines take `size` bytes, and are the hands in the first columns.
+spec fn has_read(text: [u8], count: Int, size: Int, hand_size: HandSize, tiles: Columns) -> Bool {
+  all = text.parts('\n')
+  0 <= count <= column_count
+    and count < all.size
+    and 0 <= size <= text.size
+    and text[size..].parts('\n') == all[count..]
+    and size == all[..count].sum(line => line.size + 1)
+    and are_hands(all[..count], hand_size)
+    and every column in 0..count { hand_in(tiles, column, hand_size) == tiles_in(all[column]) }
 }
 
 spec fn spells(spelling: Spelling, tile: Int) -> Bool {

@@ -90,3 +90,56 @@ proof fn no_marked_word(line: [u8], from: Int) {
   spaces_until_a_word(line, from, line.size)
   hands.skip_spaces(line, from, line.size)
 }
+
+proof fn earlier_hands_stay(
+  text: [u8],
+  count: Column,
+  size: Int,
+  hand_size: HandSize,
+  before: Columns,
+  tiles: Columns,
+) {
+  require has_read(text, count, size, hand_size, before), keeps_other_columns(tiles, before, count)
+  claim has_read(text, count, size, hand_size, tiles)
+
+  prove every column in 0..count {
+    hand_in(tiles, column, hand_size) == hand_in(before, column, hand_size)
+  }
+}
+
+proof fn one_more_hand(
+  text: [u8],
+  count: Column,
+  at: Int,
+  size: Int,
+  hand_size: HandSize,
+  tiles: Columns,
+) {
+  require has_read(text, count, at, hand_size, tiles),
+    is_read(text[at..], size, hand_size, tiles, count)
+  claim has_read(text, count + 1, at + size, hand_size, tiles)
+
+  spec all = text.parts('\n')
+  prove text[at..].find_or_end('\n') == size - 1
+  prove text[at..].parts('\n') == [text[at..][..size - 1]] + text[at + size..].parts('\n')
+  prove all[count] == text[at..][..size - 1]
+  prove all[..count + 1] == all[..count] + [all[count]]
+}
+
+// Sorted columns print as their lines should, and in no more room than those took.
+proof fn prints_sorted_lines(tiles: Columns, batch: [List<u8>], hand_size: HandSize) {
+  require batch.size <= column_count, are_hands(batch, hand_size)
+  require every column in 0..batch.size {
+    hand_in(tiles, column, hand_size) == tiles_in(batch[column]).sorted()
+  }
+
+  claim lines_for(tiles, batch.size, hand_size) == sorted_lines(batch)
+  claim sorted_lines(batch).size <= batch.sum(line => line.size + 1)
+  decreases batch.size
+
+  if batch.last() is some(last) {
+    prints_sorted_lines(tiles, batch[..batch.size - 1], hand_size)
+    prove batch == batch[..batch.size - 1] + [last]
+    hands.never_printed_longer(last, hand_in(tiles, batch.size - 1, hand_size))
+  }
+}
