@@ -6,7 +6,7 @@ import io
 import system
 import ./lines
 import ./network { HandSize, Network }
-import ./pieces { Pieces, SpareBuffers, Spares }
+import ./pieces { Pieces, SortedPiece, SpareBuffers, Spares }
 import ./routine
 import ./search { Budget }
 import ./standard
@@ -81,6 +81,15 @@ fn check(file: cli.File) {
 // Reading, sorting and printing overlap, since each piece of the input goes to whichever core is
 // free.
 fn sort(file: cli.File) {
+  // Only pieces of the input are sorted, and only with the routine in the file.
+  claim before pieces.Piece.sort(piece, _) {
+    any Pieces.next(_) returned some(next) { next == piece }
+  }
+
+  claim before pieces.Piece.sort(_, used) {
+    any load(_) returned loaded { loaded.network == used.network }
+  }
+
   verified = load(file)
   with Spares = SpareBuffers.new() {
     _ = cores.fold_stream(
@@ -88,22 +97,33 @@ fn sort(file: cli.File) {
       Pieces.next,
       :in_order,
       0,
-      (take piece) => {
-        sorted = lines.sort(verified, edit piece.buffer[..piece.size])
-        (take piece.buffer, sorted)
-      },
-      (edit hand_count, take done) => {
-        (buffer, sorted) = take done
-        hand_count += sorted.hands
-        io.with_stdout(add => {
-          add(buffer[..sorted.size])
-          if sorted.stopped { fail bad_hand(hand_count + 1, verified.network.hand_size) }
-        })
-
-        Spares.give_back(buffer)
+      (take piece) => piece.sort(verified),
+      (edit hand_count, take piece) => {
+        print_piece(piece, edit hand_count)
+        piece.give_back()
       },
     )
   }
+}
+
+fn print_piece(piece: SortedPiece, edit hand_count: Int) {
+  // It prints the piece's hands once, each in order, and fails if a line wasn't a hand.
+  claim before Stdout.write(bytes) {
+    lines.is_outcome(piece.sorted, bytes, piece.given, piece.hand_size)
+  }
+
+  claim Stdout.write.calls.size <= 1
+  claim if succeeds {
+    not piece.sorted.stopped
+      and io.printed() is some(bytes)
+      and lines.is_outcome(piece.sorted, bytes, piece.given, piece.hand_size)
+  }
+
+  hand_count += piece.sorted.hands
+  io.with_stdout(add => {
+    add(piece.buffer[..piece.sorted.size])
+    if piece.sorted.stopped { fail bad_hand(hand_count + 1, piece.hand_size) }
+  })
 }
 
 fn bad_hand(line_number: Int, hand_size: HandSize) -> Rejected {
@@ -128,6 +148,10 @@ fn describe(network: Network) -> Text {
 }
 
 fn run(command: Command) {
+  // `sort` prints only its pieces, and the other commands only by `write_stdout`.
+  claim never uses Stdout except [io.write_stdout, print_piece]
+  claim if command is :sort(_) { io.write_stdout never called } else { print_piece never called }
+
   match command {
     :search(hand_size, options) => print_shortest(hand_size, options)
     :check(file) => check(file)

@@ -1,11 +1,40 @@
 // Reads standard input in pieces that hold whole lines, for the cores to share.
 import io
+import ./lines { Sorted }
+import ./network { HandSize }
+import ./zero_one { Verified }
 
 const read_size = 1 << 17
 const byte_order_mark: [u8; 3] = [0xef, 0xbb, 0xbf]
 
 // The lines are the first `size` bytes of the buffer.
 pub data Piece { buffer: List<u8>, size: Size } where size <= buffer.size
+
+// A piece whose buffer now starts with its sorted hands. `given` is the lines that it had before.
+pub type SortedPiece {
+  pub readonly buffer: List<u8>,
+  pub readonly sorted: Sorted,
+  pub readonly hand_size: HandSize,
+  pub readonly given: ProofOnly<List<u8>>,
+}
+  claim @sorted.size <= @buffer.size
+    and lines.is_outcome(@sorted, @buffer[..@sorted.size], @given, @hand_size)
+
+pub fn Piece.sort(take self, verified: Verified) -> SortedPiece {
+  claim result.given == (old @buffer)[..old @size]
+    and result.hand_size == verified.network.hand_size
+
+  spec given = @buffer[..@size]
+  sorted = lines.sort(verified, edit @buffer[..@size])
+  SortedPiece {
+    buffer: take @buffer,
+    sorted,
+    hand_size: verified.network.hand_size,
+    given: proof_only(given),
+  }
+}
+
+pub fn SortedPiece.give_back(take self) { Spares.give_back(take @buffer) }
 
 // Buffers that have been finished with. Reusing them saves clearing new ones, and saves the memory
 // that builds up when one core frees what another allocated.
