@@ -48,22 +48,49 @@ pub fn SpareBuffers.borrow(edit self) -> List<u8> { @buffers.pop() else [] }
 
 pub fn SpareBuffers.give_back(edit self, take buffer: List<u8>) { @buffers.push(buffer) }
 
-// `unfinished` is the start of a line whose end hasn't been read yet.
-pub type Pieces { unfinished: List<u8> = [], is_first: Bool = true, has_ended: Bool = false }
+// `unfinished` is the start of a line whose end hasn't been read yet, and `arrived` is all that the
+// latest call of `next` read.
+pub type Pieces {
+  unfinished: List<u8> = [],
+  is_first: Bool = true,
+  has_ended: Bool = false,
+  arrived: ProofOnly<List<u8>> = proof_only([]),
+}
+  claim not @has_ended or @unfinished.is_empty()
 
 pub fn Pieces.new() -> Pieces { Pieces {} }
 
 // Returns the lines that have arrived, or none at the end of the input. The last line is given a
 // newline if it lacks one, and a byte-order mark before the first is turned into spaces.
 pub fn Pieces.next(edit self) -> Piece? {
+  // No byte is lost, repeated or moved, and no line is cut in two, wherever the reads end.
+  claim if succeeds {
+    pending = old @unfinished + @arrived
+    if result is some(piece) {
+      text = piece.buffer[..piece.size]
+      text.last() == '\n' and text + @unfinished == tidied(pending, old @is_first, @has_ended)
+    } else {
+      @has_ended and pending.is_empty()
+    }
+  }
+
+  claim if succeeds and result is not none { not @is_first }
+  claim if succeeds and @has_ended { old @has_ended or last read_into(_) returned 0 }
+
+  @arrived = proof_only([])
   if @has_ended { return none }
+  spec carried = @unfinished
   var buffer = Spares.borrow(), size = @unfinished.size
   buffer.grow_to(max(size, read_size), 0)
   buffer[..size].copy_from(@unfinished)
   @unfinished.clear()
   loop {
+    invariant size <= buffer.size and buffer[..size] == carried + @arrived
+    invariant @unfinished.is_empty() and not @has_ended
+
     if size == buffer.size { buffer.grow_by(read_size, 0) }
     count = read_into(edit buffer[size..])
+    @arrived = proof_only(@arrived + buffer[size..size + count])
     if count == 0 {
       @has_ended = true
       if size == 0 { return none }
@@ -86,8 +113,17 @@ pub fn Pieces.next(edit self) -> Piece? {
   Piece { buffer, size }
 }
 
+spec fn tidied(bytes: [u8], is_start: Bool, is_end: Bool) -> List<u8> {
+  ended = if is_end { bytes + ['\n'] } else { bytes }
+  if is_start and ended.starts_with(byte_order_mark) { [' ', ' ', ' '] + ended[3..] } else { ended }
+}
+
 // Returns the number of bytes, which is 0 only at the end of the input.
 fn read_into(edit buffer: [u8]) -> Size {
+  claim if succeeds {
+    result <= buffer.size and (result > 0 or Stdin.read_into returned :closed)
+  }
+
   match Stdin.read_into(edit buffer) {
     :ok(count) => count
     :closed => 0

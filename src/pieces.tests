@@ -1,0 +1,41 @@
+import system { FakeStdin }
+
+with Spares = SpareBuffers.new()
+
+// Buffers are given back, so later pieces start out with earlier ones' bytes.
+fn read_pieces() -> List<u8> {
+  var source = Pieces.new(), all = List<u8>()
+  while source.next() is some(piece) {
+    expect piece.buffer[..piece.size].ends_with("\n")
+    all.extend(piece.buffer[..piece.size])
+    Spares.give_back(piece.buffer)
+  }
+
+  all
+}
+
+test "the pieces add up to the input, wherever its reads end" {
+  input = "\u{feff}3 2 1\r\n\n\u{feff}10 9\n8{each("", "\n")}".bytes
+  expected = "   3 2 1\r\n\n\u{feff}10 9\n8\n"
+  for first in 1..input.size {
+    for second in first + 1..input.size {
+      var stdin = FakeStdin.new(input[..first])
+      stdin.after(1s, input[first..second])
+      stdin.after(2s, input[second..])
+      with Stdin = take stdin { expect read_pieces() == expected.bytes }
+    }
+  }
+}
+
+test "a last line that just fills the buffer still gets its newline" {
+  line = "7".repeat(read_size + each(-1, 0, 1))
+  with Stdin = FakeStdin.new(line) { expect read_pieces() == "{line}\n".bytes }
+}
+
+test "a read that goes wrong isn't taken for the end, so half a line is never sorted"
+    with Stdin = FakeStdin.new("1 2\n3 4") {
+  var source = Pieces.new()
+  expect source.next()?.size == 4
+  Stdin.read_into.answer_next(each(:failed(:denied), :canceled, :timed_out, :malformed))
+  expect source.next() fails io.Error { .. }
+}
