@@ -18,10 +18,16 @@ pub const empty: Tail = [0; max_tail_size]
 // For each step, what every wire is called once the step's two have traded names.
 const exchanges: [[Wire; max_hand_size]; 256] = make_exchanges()
 
-pub inline fn step_between(a: Wire, b: Wire) -> Step { min(a, b) | (max(a, b) << 4) }
+pub inline fn step_between(a: Wire, b: Wire) -> Step {
+  claim joins_two_wires(result) == (a != b)
+
+  min(a, b) | (max(a, b) << 4)
+}
 
 // Joins a wire to the one that's numbered `other` among the rest.
 pub inline fn step_to_other(wire: Wire, other: Wire) -> Step {
+  claim joins_two_wires(result)
+
   step_between(wire, Wire(other + u8(other >= wire)))
 }
 
@@ -30,6 +36,8 @@ pub inline fn low_wire(step: Step) -> Wire { step & 15 }
 pub inline fn high_wire(step: Step) -> Wire { step >> 4 }
 
 pub fn pack(comparators: [Comparator]) -> Tail {
+  claim has_size(result, comparators.size)
+
   var tail = copy empty
   for position, comparator in comparators {
     tail[position] = step_between(comparator.low, comparator.high)
@@ -47,9 +55,17 @@ pub fn unpack(tail: Tail, edit comparators: List<Comparator>) {
 }
 
 // Returns a bit for each position that has a comparator.
-pub inline fn positions(tail: Tail) -> u64 { masks.bitmask_x64(k => tail[k] != 0) }
+pub inline fn positions(tail: Tail) -> u64 {
+  claim every k in 0..max_tail_size { has_bit(result, k) == (tail[k] != 0) }
+
+  masks.bitmask_x64(k => tail[k] != 0)
+}
 
 pub inline fn remove(edit tail: Tail, at: u8) {
+  claim every size in 0..=max_tail_size {
+    if has_size(old tail, size) and at < size { has_size(tail, size - 1) }
+  }
+
   var steps = load(tail), later: Tail = [0; max_tail_size]
   for k in 0..max_tail_size {
     later[k] = if k + 1 < max_tail_size { steps[k + 1] } else { 0 }
@@ -61,6 +77,12 @@ pub inline fn remove(edit tail: Tail, at: u8) {
 }
 
 pub inline fn insert(edit tail: Tail, at: u8, step: Step) {
+  claim every size in 0..max_tail_size {
+    if has_size(old tail, size) and at <= size and joins_two_wires(step) {
+      has_size(tail, size + 1)
+    }
+  }
+
   var steps = load(tail), earlier: Tail = [0; max_tail_size]
   for k in 0..max_tail_size { earlier[k] = steps[max(k - 1, 0)] }
   for k in 0..max_tail_size {
@@ -69,6 +91,8 @@ pub inline fn insert(edit tail: Tail, at: u8, step: Step) {
 }
 
 pub inline fn move(edit tail: Tail, from: u8, to: u8) {
+  claim keeps_size(old tail, tail, max(from, to) + 1)
+
   step = tail[from]
   remove(edit tail, from)
   insert(edit tail, to, step)
@@ -76,11 +100,15 @@ pub inline fn move(edit tail: Tail, from: u8, to: u8) {
 
 // A step keeps its low wire if `side` is 0, or its high one if it's 1, and is joined to another.
 pub inline fn rewire(edit tail: Tail, at: u8, side: u8, other: Wire) {
+  claim keeps_size(old tail, tail, at + 1)
+
   tail[at] = step_to_other(low_wire(tail[at] >> (4 * side)), other)
 }
 
 // Two steps trade their high wires, unless that would join a wire to itself.
 pub inline fn cross(edit tail: Tail, first: u8, second: u8) {
+  claim keeps_size(old tail, tail, max(first, second) + 1)
+
   (a, b) = (tail[first], tail[second])
   if (low_wire(a) == high_wire(b)) | (low_wire(b) == high_wire(a)) { return }
   tail[first] = step_between(low_wire(a), high_wire(b))
@@ -90,6 +118,8 @@ pub inline fn cross(edit tail: Tail, first: u8, second: u8) {
 // Has the steps from this position on read each of a pair's wires in place of the other. Returns
 // the position of the first step that this leaves upside down, or `max_tail_size` if there's none.
 pub inline fn swap_wires(edit tail: Tail, from: u8, pair: Step) -> Int {
+  claim keeps_size(old tail, tail, 0)
+
   names = exchanges[pair]
   var steps = load(tail), upside_down: u64 = 0
   for k in 0..max_tail_size {
@@ -104,12 +134,16 @@ pub inline fn swap_wires(edit tail: Tail, from: u8, pair: Step) -> Int {
 
 // Copies a tail into a register. A plain copy would be read from memory again at each use.
 inline fn load(tail: Tail) -> Tail {
+  claim result == tail
+
   var steps: Tail = [0; max_tail_size]
   for k in 0..max_tail_size { steps[k] = tail[k] }
   steps
 }
 
 fn make_exchanges() -> [[Wire; max_hand_size]; 256] {
+  claim every names in result { are_distinct(names) }
+
   var all: [[Wire; max_hand_size]; 256] = [[0; max_hand_size]; 256]
   for pair, edit names in all {
     for wire, edit name in names { name = Wire(wire) }
@@ -117,4 +151,26 @@ fn make_exchanges() -> [[Wire; max_hand_size]; 256] {
   }
 
   all
+}
+
+pub spec fn joins_two_wires(step: Step) -> Bool { step % 16 != step / 16 }
+
+// The tail has this many steps, with no gap among them and nothing after them.
+pub spec fn has_size(tail: Tail, size: Int) -> Bool {
+  0 <= size <= max_tail_size and every k in 0..max_tail_size {
+    if k < size { joins_two_wires(tail[k]) } else { tail[k] == 0 }
+  }
+}
+
+// An edit leaves a tail's size alone, as long as that was at least `least`.
+pub spec fn keeps_size(before: Tail, after: Tail, least: Int) -> Bool {
+  every size in least..=max_tail_size {
+    if has_size(before, size) { has_size(after, size) }
+  }
+}
+
+spec fn are_distinct(names: [Wire; max_hand_size]) -> Bool {
+  every a in 0..max_hand_size {
+    every b in 0..max_hand_size { a == b or names[a] != names[b] }
+  }
 }
