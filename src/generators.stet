@@ -52,6 +52,8 @@ pub inline fn Generators.below_at(edit self, seat: Seat, bound: Int) -> Int {
 
 // Does `Rng.below` for each seat. One whose bound is 0 draws nothing, and gets 0.
 pub fn Generators.below(edit self, bounds: Smalls) -> Smalls {
+  claim are_below(result, bounds)
+
   smalls(seat => if bounds[seat] == 0 { 0 } else { u64(@below_at(seat, Int(bounds[seat]))) })
 }
 
@@ -59,6 +61,8 @@ pub fn Generators.below(edit self, bounds: Smalls) -> Smalls {
 // half. If a product is so near a whole number that the lower half could matter, this sets a bit of
 // `doubts`, and then neither its answer nor the generators can be used.
 pub inline fn Generators.guess_below(edit self, bounds: Smalls, edit doubts: u64) -> Smalls {
+  claim are_below(result, bounds)
+
   draws = @peek()
   var numbers: Smalls = [0; seat_count]
   for seat in 0..seat_count {
@@ -114,4 +118,8 @@ pub inline fn Generators.advance(edit self, is_chosen: fn(Seat) -> Bool) {
     @state[2][seat] = if chosen { c ^ a ^ (b <<% 17) } else { c }
     @state[3][seat] = if chosen { (d ^ b).rotate_left(45) } else { d }
   }
+}
+
+pub spec fn are_below(numbers: Smalls, bounds: Smalls) -> Bool {
+  every seat in 0..seat_count { numbers[seat] < max(bounds[seat], 1) }
 }

@@ -7,7 +7,7 @@ import random { Rng }
 import cpu/simd512
 import ./generators { Generators }
 import ./network { Comparator, HandSize, Wire, max_hand_size }
-import ./seats { Seats, Small, Smalls, each_seat, seat_count, seat_if, seats_where, smalls }
+import ./seats { Seat, Seats, Small, Smalls, each_seat, seat_count, seat_if, seats_where, smalls }
 import ./tails { Step, Tail, max_tail_size }
 
 // The kinds of mutation, as a draw numbers them. They aren't a variant, since they go in vectors.
@@ -45,6 +45,7 @@ pub fn Plans.new() -> Plans { Plans {} }
 
 pub simd fn Plans.draw(edit self, tail_sizes: Smalls, hand_size: HandSize, edit rngs: Generators) {
   require hand_size >= 2
+  claim every seat in 0..seat_count { @suits(seat, tail_sizes[seat]) }
 
   simd512.enable()
   var guesser = rngs.load(), doubts: u64 = 0
@@ -53,6 +54,8 @@ pub simd fn Plans.draw(edit self, tail_sizes: Smalls, hand_size: HandSize, edit 
 }
 
 fn Plans.draw_exactly(edit self, tail_sizes: Smalls, hand_size: HandSize, edit rngs: Generators) {
+  claim every seat in 0..seat_count { @suits(seat, tail_sizes[seat]) }
+
   @draw_by(tail_sizes, hand_size, bounds => rngs.below(bounds))
 }
 
@@ -67,6 +70,10 @@ inline fn Plans.draw_by(
   var sizes = smalls(seat => tail_sizes[seat])
   extra = below(smalls(_ => 2))
   for turn in 0..2 {
+    invariant every seat in 0..seat_count {
+      @suits_so_far(turn, seat, tail_sizes[seat], sizes[seat])
+    }
+
     // An empty tail always gets an insertion, with no draw for its position or its kind.
     positions = smalls(seat => if extra[seat] >= u64(turn) { sizes[seat] } else { 0 })
     at = below(positions)
@@ -84,18 +91,29 @@ inline fn Plans.draw_by(
     first = below(smalls(seat => first_bound(kind[seat], wires, positions[seat])))
     second = below(smalls(seat => if chooses_other_wire(kind[seat]) { other_wires } else { 0 }))
 
-    edit mutations = @turns[turn]
-    for seat in 0..seat_count { mutations.kind[seat] = u8(kind[seat]) }
-    for seat in 0..seat_count { mutations.at[seat] = u8(at[seat]) }
-    for seat in 0..seat_count { mutations.first[seat] = u8(first[seat]) }
-    for seat in 0..seat_count { mutations.second[seat] = u8(second[seat]) }
+    prove every seat in 0..seat_count { fits(kind[seat], at[seat], first[seat], sizes[seat]) }
+    spec before = sizes
+    @turns[turn].set(kind, at, first, second)
     sizes =
       smalls(seat => Small(sizes[seat] + u64(kind[seat] == insert) - u64(kind[seat] == remove)))
+    prove every seat in 0..seat_count { @turns[turn].suits(seat, before[seat]) }
+    prove every seat in 0..seat_count { sizes[seat] == @turns[turn].size_after(seat, before[seat]) }
   }
 
   uphill = below(smalls(_ => uphill_odds))
   @may_go_uphill = seats_where(seat => uphill[seat] == 0)
   @sizes = sizes
+}
+
+inline fn Mutations.set(edit self, kind: Smalls, at: Smalls, first: Smalls, second: Smalls) {
+  claim every seat in 0..seat_count {
+    @kind[seat] == kind[seat] and @at[seat] == at[seat] and @first[seat] == first[seat]
+  }
+
+  for seat in 0..seat_count { @kind[seat] = u8(kind[seat]) }
+  for seat in 0..seat_count { @at[seat] = u8(at[seat]) }
+  for seat in 0..seat_count { @first[seat] = u8(first[seat]) }
+  for seat in 0..seat_count { @second[seat] = u8(second[seat]) }
 }
 
 inline fn first_bound(kind: Small, wires: Small, positions: Small) -> Small {
@@ -185,4 +203,34 @@ pub fn shuffle_layers(comparators: [Comparator], edit rng: Rng) -> List<Comparat
   }
 
   layered
+}
+
+// The seat's mutations stay inside a tail of this size, and leave it with the planned size.
+pub spec fn Plans.suits(self, seat: Seat, size: Int) -> Bool {
+  claim if result { @sizes[seat] <= size + 2 }
+
+  @suits_so_far(2, seat, size, @sizes[seat])
+}
+
+spec fn Plans.suits_so_far(self, turn_count: Int, seat: Seat, size: Int, size_now: Int) -> Bool {
+  (first, second) = (@turns[0], @turns[1])
+  between = first.size_after(seat, size)
+  if turn_count <= 0 { return size_now == size }
+  if turn_count == 1 { return first.suits(seat, size) and size_now == between }
+  first.suits(seat, size)
+    and second.suits(seat, between)
+    and size_now == second.size_after(seat, between)
+}
+
+spec fn Mutations.suits(self, seat: Seat, size: Int) -> Bool {
+  fits(@kind[seat], @at[seat], @first[seat], size)
+}
+
+spec fn Mutations.size_after(self, seat: Seat, size: Int) -> Int {
+  size + Int(@kind[seat] == insert) - Int(@kind[seat] == remove)
+}
+
+spec fn fits(kind: Int, at: Int, first: Int, size: Int) -> Bool {
+  if kind == insert or kind == unchanged { return at <= size }
+  at < size and (first < size or (kind != move and kind != cross))
 }

@@ -15,6 +15,8 @@ pub type Small = u64 where it < 256
 pub type Smalls = [Small; seat_count]
 
 pub inline fn smalls(value: fn(Seat) -> Small) -> Smalls {
+  claim every seat in 0..seat_count { result[seat] == value(seat) }
+
   var all: Smalls = [0; seat_count]
   for seat in 0..seat_count { all[seat] = value(seat) }
   all
@@ -41,6 +43,10 @@ pub inline fn has_seat(seats: Seats, seat: Seat) -> Bool { (u64(seats) & (u64(1)
 
 pub inline fn pop_seat(edit seats: Seats) -> Seat {
   require seats != 0
+  claim has_bit(old seats, result) and seats == old seats & (old seats - 1)
+  claim every seat in 0..seat_count {
+    has_bit(seats, seat) == (has_bit(old seats, seat) and seat != result)
+  } by bits
 
   seat = Seat(seats.trailing_zeros())
   seats &= seats - 1
@@ -49,5 +55,9 @@ pub inline fn pop_seat(edit seats: Seats) -> Seat {
 
 pub inline fn each_seat(seats: Seats, visit: fn(Seat)) {
   var rest = seats
-  while rest != 0 { visit(pop_seat(edit rest)) }
+  while rest != 0 {
+    invariant every seat in 0..seat_count { has_bit(seats, seat) or not has_bit(rest, seat) }
+
+    visit(pop_seat(edit rest))
+  }
 }

@@ -162,6 +162,14 @@ pub spec fn has_size(tail: Tail, size: Int) -> Bool {
   }
 }
 
+pub spec fn size_of(tail: Tail) -> Int {
+  claim every size in 0..=max_tail_size {
+    if has_size(tail, size) { result == size }
+  }
+
+  tail[..].find_or_end(0)
+}
+
 // An edit leaves a tail's size alone, as long as that was at least `least`.
 pub spec fn keeps_size(before: Tail, after: Tail, least: Int) -> Bool {
   every size in least..=max_tail_size {
