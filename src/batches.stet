@@ -3,7 +3,7 @@ import masks
 import cpu/simd512
 import ./network { HandSize, Wire, max_hand_size }
 import ./outputs { Pattern }
-import ./tails { Step }
+import ./tails { Step, joins_two_wires }
 
 pub const words_per_row = 4
 pub const batch_size = 64 * words_per_row
@@ -106,6 +106,7 @@ pub inline fn recheck(rows: Rows, sorted: Rows, offset: Offset, edit misplaced: 
 // wires.
 pub inline fn list_inversions(rows: Rows, misplaced: Wires, edit pairs: [Step; max_pairs]) -> Size {
   require misplaced != 0
+  claim are_listed(pairs, result)
 
   first = Wire(min(misplaced.trailing_zeros() / words_per_row, max_hand_size - window_size))
   last = Wire((63 - misplaced.leading_zeros()) / words_per_row)
@@ -114,13 +115,23 @@ pub inline fn list_inversions(rows: Rows, misplaced: Wires, edit pairs: [Step; m
   // With fixed bounds, the loops are unrolled and have no branches.
   if last - first < window_size {
     for high in 1..window_size {
+      invariant are_listed(pairs, count)
+
       for low in 0..high {
+        invariant are_listed(pairs, count)
+
         list_if_inverted(rows, first + u8(low), first + u8(high), edit pairs, edit count)
       }
     }
   } else {
     for high in first + 1..=last {
-      for low in first..high { list_if_inverted(rows, low, high, edit pairs, edit count) }
+      invariant are_listed(pairs, count)
+
+      for low in first..high {
+        invariant are_listed(pairs, count)
+
+        list_if_inverted(rows, low, high, edit pairs, edit count)
+      }
     }
   }
 
@@ -134,6 +145,8 @@ inline fn list_if_inverted(
   edit pairs: [Step; max_pairs],
   edit count: Size,
 ) {
+  claim if low < high and are_listed(old pairs, old count) { are_listed(pairs, count) }
+
   (a, b) = (row_at(rows, offset_of(low)), row_at(rows, offset_of(high)))
   var both: Row = [0; words_per_row]
   for k in 0..words_per_row { both[k] = a[k] & b[k] }
@@ -154,4 +167,8 @@ inline fn is_same(a: Row, b: Row) -> Bool {
   }
 
   words >= (1 << words_per_row) - 1
+}
+
+spec fn are_listed(pairs: [Step; max_pairs], count: Int) -> Bool {
+  0 <= count <= max_pairs and every k in 0..count { joins_two_wires(pairs[k]) }
 }

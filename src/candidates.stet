@@ -16,7 +16,7 @@ import ./outputs { Pattern }
 import ./seats {
   Seat, Seats, Smalls, Words, each_seat, has_seat, pop_seat, seat_count, seats_where, smalls,
 }
-import ./tails { Step, Tail, high_wire, low_wire, max_tail_size }
+import ./tails { Step, Tail, has_size, high_wire, low_wire, max_tail_size }
 
 // The processor loads these faster than it can shift them into a vector.
 const position_bits: [u64; max_tail_size] = make_position_bits()
@@ -54,6 +54,9 @@ pub fn Candidates.set_patterns(edit self, seat: Seat, patterns: [Pattern], hand_
 // the end. A seat is dropped at the first failure that there's no room to mend. Returns the others,
 // whose tails now sort.
 pub simd fn Candidates.complete(edit self, seats: Seats, edit rngs: Generators) -> Seats {
+  claim only_grew(old self, self)
+  claim every seat in 0..seat_count { has_bit(seats, seat) or not has_bit(result, seat) }
+
   simd512.enable()
   for seat, edit bench in @benches {
     for k in 0..max_tail_size { bench.lows[k] = offset_of(low_wire(@tails[seat][k])) }
@@ -64,6 +67,9 @@ pub simd fn Candidates.complete(edit self, seats: Seats, edit rngs: Generators) 
   // What's added can't upset the earlier batches, since no comparator moves a sorted pattern.
   var running = seats, sorting: Seats = 0, batch: u16 = 0
   while running != 0 {
+    invariant (running | sorting) & ~seats == 0
+    invariant only_grew(old self, self)
+
     @run(running, batch)
     if @find_misplaced(running, batch) { running &= ~@mend_or_drop(running, batch, edit rngs) }
     batch += 1
@@ -141,9 +147,13 @@ simd fn Candidates.mend_or_drop(
   batch: u16,
   edit rngs: Generators,
 ) -> Seats {
+  claim only_grew(old self, self)
+
   simd512.enable()
   var dropped: Seats = 0
   loop {
+    invariant only_grew(old self, self)
+
     counts = smalls(seat => u64(@misplaced[seat].count_ones()))
     unsorted = seats & ~dropped & seats_where(seat => counts[seat] != 0)
 
@@ -168,9 +178,13 @@ simd fn Candidates.mend_or_drop(
 
 // Adds a comparator to each seat's tail, chosen among the pairs of wires that are out of order.
 simd fn Candidates.mend(edit self, seats: Seats, batch: u16, edit rngs: Generators) {
+  claim only_grew(old self, self)
+
   simd512.enable()
   var pairs = [Step(0); max_pairs]
   each_seat(seats, seat => {
+    invariant only_grew(old self, self)
+
     edit rows = @benches[seat].rows
     count = batches.list_inversions(rows, @misplaced[seat], edit pairs)
     step = pairs[rngs.below_at(seat, count)]
@@ -188,8 +202,12 @@ simd fn Candidates.mend(edit self, seats: Seats, batch: u16, edit rngs: Generato
 // Where just two neighbors are misplaced, they're the only pair to choose, and that sorts the
 // batch.
 inline fn Candidates.mend_neighbors(edit self, seats: Seats, edit rngs: Generators) {
+  claim only_grew(old self, self)
+
   rngs.advance(seat => has_seat(seats, seat))
   each_seat(seats, seat => {
+    invariant only_grew(old self, self)
+
     low = Wire(replace(edit @misplaced[seat], 0).trailing_zeros() / words_per_row)
     @append(seat, tails.step_between(low, Wire(low + 1)))
   })
@@ -206,6 +224,9 @@ simd fn Candidates.drop(self, seats: Seats, edit rngs: Generators) -> Seats {
 
 // Adds a step that swaps something in the current batch.
 inline fn Candidates.append(edit self, seat: Seat, step: Step) {
+  proved require tails.joins_two_wires(step)
+  claim only_grew(old self, self)
+
   position = @sizes[seat]
   @tails[seat][position] = step
   @benches[seat].lows[position] = offset_of(low_wire(step))
@@ -219,4 +240,13 @@ fn make_position_bits() -> [u64; max_tail_size] {
   var bits = [u64(0); max_tail_size]
   for position, edit bit in bits { bit = u64(1) << position }
   bits
+}
+
+// Each tail keeps the size that's recorded for it, and has used up room for whatever it gained.
+pub spec fn only_grew(before: Candidates, after: Candidates) -> Bool {
+  every seat in 0..seat_count {
+    after.sizes[seat] + after.rooms[seat] == before.sizes[seat] + before.rooms[seat]
+      and (not has_size(before.tails[seat], before.sizes[seat])
+        or has_size(after.tails[seat], after.sizes[seat]))
+  }
 }

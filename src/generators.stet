@@ -44,6 +44,8 @@ pub inline fn Generators.load(self) -> Generators {
 }
 
 pub inline fn Generators.below_at(edit self, seat: Seat, bound: Int) -> Int {
+  claim 0 <= result < bound
+
   var rng = @get(seat)
   number = rng.below(bound)
   @set(seat, rng)
