@@ -54,6 +54,13 @@ pub fn Candidates.set_patterns(edit self, seat: Seat, patterns: [Pattern], hand_
 // the end. A seat is dropped at the first failure that there's no room to mend. Returns the others,
 // whose tails now sort.
 pub simd fn Candidates.complete(edit self, seats: Seats, edit rngs: Generators) -> Seats {
+  proved require every seat in 0..seat_count {
+    if has_bit(seats, seat) {
+      has_size(@tails[seat], @sizes[seat])
+        and @sizes[seat] + @rooms[seat] <= tails.longest_candidate
+    }
+  }
+
   claim only_grew(old self, self)
   claim every seat in 0..seat_count { has_bit(seats, seat) or not has_bit(result, seat) }
 

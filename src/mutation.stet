@@ -7,8 +7,10 @@ import random { Rng }
 import cpu/simd512
 import ./generators { Generators }
 import ./network { Comparator, HandSize, Wire, max_hand_size }
-import ./seats { Seat, Seats, Small, Smalls, each_seat, seat_count, seat_if, seats_where, smalls }
-import ./tails { Step, Tail, max_tail_size }
+import ./seats {
+  Seat, Seats, Small, Smalls, each_seat, pop_seat, seat_count, seat_if, seats_where, smalls,
+}
+import ./tails { Step, Tail, has_size, max_tail_size, size_of }
 
 // The kinds of mutation, as a draw numbers them. They aren't a variant, since they go in vectors.
 const remove = 0
@@ -127,33 +129,115 @@ inline fn chooses_other_wire(kind: Small) -> Bool {
 
 // Mutates these seats' tails, after which they may no longer sort.
 pub simd fn Plans.apply(self, seats: Seats, edit candidates: [Tail; seat_count]) {
+  spec before = old candidates
+  proved require every seat in 0..seat_count {
+    has_size(before[seat], size_of(before[seat]))
+      and size_of(before[seat]) + 2 <= max_tail_size
+      and @suits(seat, size_of(before[seat]))
+  }
+
+  claim every seat in 0..seat_count {
+    if has_bit(seats, seat) {
+      has_size(candidates[seat], @sizes[seat])
+    } else {
+      candidates[seat] == before[seat]
+    }
+  }
+
   simd512.enable()
-  for turn in @turns {
-    each_seat(seats & turn.seats_with(remove), seat => {
-      tails.remove(edit candidates[seat], turn.at[seat])
-    })
+  for done, turn in @turns {
+    invariant every seat in 0..seat_count {
+      if has_bit(seats, seat) {
+        has_size(candidates[seat], size_of(candidates[seat]))
+          and @suits_so_far(done, seat, size_of(before[seat]), size_of(candidates[seat]))
+      } else {
+        candidates[seat] == before[seat]
+      }
+    }
 
-    each_seat(seats & turn.seats_with(insert), seat => {
-      tails.insert(edit candidates[seat], turn.at[seat], turn.pair(seat))
-    })
+    turn.apply(seats, edit candidates)
+  }
+}
 
-    each_seat(seats & turn.seats_with(rewire), seat => {
-      tails.rewire(edit candidates[seat], turn.at[seat], turn.first[seat], Wire(turn.second[seat]))
-    })
+inline fn Mutations.apply(self, seats: Seats, edit candidates: [Tail; seat_count]) {
+  spec before = old candidates
+  proved require every seat in 0..seat_count {
+    if has_bit(seats, seat) {
+      has_size(before[seat], size_of(before[seat]))
+        and size_of(before[seat]) < max_tail_size
+        and @suits(seat, size_of(before[seat]))
+    }
+  }
 
-    each_seat(seats & turn.seats_with(move), seat => {
-      tails.move(edit candidates[seat], turn.at[seat], turn.first[seat])
-    })
+  claim @has_applied(seats, before, candidates)
 
-    each_seat(seats & turn.seats_with(cross), seat => {
-      tails.cross(edit candidates[seat], turn.at[seat], turn.first[seat])
-    })
+  @remove_from(seats & @seats_with(remove), edit candidates)
+  @insert_into(seats & @seats_with(insert), edit candidates)
+  each_seat(seats & @seats_with(rewire), seat => {
+    invariant @has_applied(seats, before, candidates)
 
-    turn.swap_wires_of(seats & turn.seats_with(swap_wires), edit candidates)
+    tails.rewire(edit candidates[seat], @at[seat], @first[seat], Wire(@second[seat]))
+  })
+
+  each_seat(seats & @seats_with(move), seat => {
+    invariant @has_applied(seats, before, candidates)
+
+    tails.move(edit candidates[seat], @at[seat], @first[seat])
+  })
+
+  each_seat(seats & @seats_with(cross), seat => {
+    invariant @has_applied(seats, before, candidates)
+
+    tails.cross(edit candidates[seat], @at[seat], @first[seat])
+  })
+
+  @swap_wires_of(seats & @seats_with(swap_wires), edit candidates)
+}
+
+inline fn Mutations.remove_from(self, seats: Seats, edit candidates: [Tail; seat_count]) {
+  spec before = old candidates
+  proved require every seat in 0..seat_count {
+    if has_bit(seats, seat) {
+      has_size(before[seat], size_of(before[seat])) and @at[seat] < size_of(before[seat])
+    }
+  }
+
+  claim are_resized(seats, 0, -1, before, candidates)
+
+  var waiting = seats
+  while waiting != 0 {
+    invariant every seat in 0..seat_count { has_bit(seats, seat) or not has_bit(waiting, seat) }
+    invariant are_resized(seats, waiting, -1, before, candidates)
+
+    seat = pop_seat(edit waiting)
+    tails.remove(edit candidates[seat], @at[seat])
+  }
+}
+
+inline fn Mutations.insert_into(self, seats: Seats, edit candidates: [Tail; seat_count]) {
+  spec before = old candidates
+  proved require every seat in 0..seat_count {
+    if has_bit(seats, seat) {
+      has_size(before[seat], size_of(before[seat]))
+        and @at[seat] <= size_of(before[seat]) < max_tail_size
+    }
+  }
+
+  claim are_resized(seats, 0, 1, before, candidates)
+
+  var waiting = seats
+  while waiting != 0 {
+    invariant every seat in 0..seat_count { has_bit(seats, seat) or not has_bit(waiting, seat) }
+    invariant are_resized(seats, waiting, 1, before, candidates)
+
+    seat = pop_seat(edit waiting)
+    tails.insert(edit candidates[seat], @at[seat], @pair(seat))
   }
 }
 
 inline fn Mutations.seats_with(self, kind: u8) -> Seats {
+  claim every seat in 0..seat_count { has_bit(result, seat) == (@kind[seat] == kind) }
+
   masks.bitmask_x16(seat => @kind[seat] == kind)
 }
 
@@ -165,14 +249,22 @@ inline fn Mutations.pair(self, seat: Int) -> Step {
 // it over and makes up for that, but may upset a later one. The seats take turns, to overlap their
 // work.
 inline fn Mutations.swap_wires_of(self, seats: Seats, edit candidates: [Tail; seat_count]) {
+  claim keep_sizes(seats, old candidates, candidates)
+
   var tangled: Seats = 0, upside_down = [u8(0); seat_count]
   each_seat(seats, seat => {
+    invariant tangled & ~seats == 0 and keep_sizes(seats, old candidates, candidates)
+
     upside_down[seat] = u8(tails.swap_wires(edit candidates[seat], @at[seat], @pair(seat)))
     tangled |= seat_if(upside_down[seat] < max_tail_size, seat)
   })
 
   while tangled != 0 {
+    invariant tangled & ~seats == 0 and keep_sizes(seats, old candidates, candidates)
+
     each_seat(replace(edit tangled, 0), seat => {
+      invariant tangled & ~seats == 0 and keep_sizes(seats, old candidates, candidates)
+
       at = upside_down[seat]
       upside_down[seat] = u8(tails.swap_wires(edit candidates[seat], at, candidates[seat][at]))
       tangled |= seat_if(upside_down[seat] < max_tail_size, seat)
@@ -233,4 +325,47 @@ spec fn Mutations.size_after(self, seat: Seat, size: Int) -> Int {
 spec fn fits(kind: Int, at: Int, first: Int, size: Int) -> Bool {
   if kind == insert or kind == unchanged { return at <= size }
   at < size and (first < size or (kind != move and kind != cross))
+}
+
+// Each of the seats has the size that its mutation leads to, and the others are as they were.
+spec fn Mutations.has_applied(
+  self,
+  seats: Seats,
+  before: [Tail; seat_count],
+  after: [Tail; seat_count],
+) -> Bool {
+  every seat in 0..seat_count {
+    if has_bit(seats, seat) {
+      has_size(after[seat], @size_after(seat, size_of(before[seat])))
+    } else {
+      after[seat] == before[seat]
+    }
+  }
+}
+
+spec fn keep_sizes(seats: Seats, before: [Tail; seat_count], after: [Tail; seat_count]) -> Bool {
+  every seat in 0..seat_count {
+    if has_bit(seats, seat) {
+      tails.keeps_size(before[seat], after[seat], 0)
+    } else {
+      after[seat] == before[seat]
+    }
+  }
+}
+
+// Each of the seats has changed in size by this much, apart from those that are still waiting.
+spec fn are_resized(
+  seats: Seats,
+  waiting: Seats,
+  change: Int,
+  before: [Tail; seat_count],
+  after: [Tail; seat_count],
+) -> Bool {
+  every seat in 0..seat_count {
+    if has_bit(seats, seat) and not has_bit(waiting, seat) {
+      has_size(after[seat], size_of(before[seat]) + change)
+    } else {
+      after[seat] == before[seat]
+    }
+  }
 }

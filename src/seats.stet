@@ -37,7 +37,11 @@ pub inline fn seats_where(is_in: fn(Seat) -> Bool) -> Seats {
   Seats(seats)
 }
 
-pub inline fn seat_if(is_in: Bool, seat: Seat) -> Seats { Seats(is_in) << seat }
+pub inline fn seat_if(is_in: Bool, seat: Seat) -> Seats {
+  claim every other in 0..seat_count { has_bit(result, other) == (is_in and other == seat) } by bits
+
+  Seats(is_in) << seat
+}
 
 pub inline fn has_seat(seats: Seats, seat: Seat) -> Bool { (u64(seats) & (u64(1) << seat)) != 0 }
 

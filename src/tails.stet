@@ -2,9 +2,11 @@
 import masks
 import ./network { Comparator, Wire, max_hand_size }
 
-// A search's tails never pass 48 comparators, since the longest standard network has 63, and a head
-// takes at least 18 of them.
 pub const max_tail_size = 64
+
+// No tail of a search's gets longer than this, even while it's being mended. Callers of
+// `Candidates.complete` have to prove that.
+pub const longest_candidate = 48
 
 // A comparator, with its low wire in the low four bits. 0 joins a wire to itself, which does
 // nothing.
@@ -62,6 +64,7 @@ pub inline fn positions(tail: Tail) -> u64 {
 }
 
 pub inline fn remove(edit tail: Tail, at: u8) {
+  claim at >= max_tail_size or tail[max_tail_size - 1] == 0
   claim every size in 0..=max_tail_size {
     if has_size(old tail, size) and at < size { has_size(tail, size - 1) }
   }
@@ -77,6 +80,8 @@ pub inline fn remove(edit tail: Tail, at: u8) {
 }
 
 pub inline fn insert(edit tail: Tail, at: u8, step: Step) {
+  // The last step falls off the end, so it mustn't be a comparator.
+  proved require tail[max_tail_size - 1] == 0
   claim every size in 0..max_tail_size {
     if has_size(old tail, size) and at <= size and joins_two_wires(step) {
       has_size(tail, size + 1)
@@ -91,6 +96,7 @@ pub inline fn insert(edit tail: Tail, at: u8, step: Step) {
 }
 
 pub inline fn move(edit tail: Tail, from: u8, to: u8) {
+  proved require from < max_tail_size
   claim keeps_size(old tail, tail, max(from, to) + 1)
 
   step = tail[from]
@@ -157,6 +163,12 @@ pub spec fn joins_two_wires(step: Step) -> Bool { step % 16 != step / 16 }
 
 // The tail has this many steps, with no gap among them and nothing after them.
 pub spec fn has_size(tail: Tail, size: Int) -> Bool {
+  opaque
+
+  claim if result {
+    0 <= size <= max_tail_size and (size == max_tail_size or tail[max_tail_size - 1] == 0)
+  }
+
   0 <= size <= max_tail_size and every k in 0..max_tail_size {
     if k < size { joins_two_wires(tail[k]) } else { tail[k] == 0 }
   }

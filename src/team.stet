@@ -9,8 +9,10 @@ import ./generators { Generators }
 import ./mutation { Plans }
 import ./network { Comparator, HandSize, Network }
 import ./outputs { Outputs, Pattern }
-import ./seats { Seat, Seats, Small, Smalls, each_seat, has_seat, seat_count, seat_if, smalls }
-import ./tails { Tail }
+import ./seats {
+  Seat, Seats, Small, Smalls, Words, each_seat, has_seat, pop_seat, seat_count, seat_if, smalls,
+}
+import ./tails { Tail, has_size }
 
 const candidates_per_round = 250
 
@@ -21,6 +23,10 @@ const max_head_percent = 60
 
 // A candidate may be mended to this far over its limit, since pruning can bring it back.
 const mending_slack = 2
+
+// A walk is at most one comparator over the standard network's 63, and its head takes at least 19
+// of those 64. So a round starts with a tail of at most this many, and can go uphill by one.
+const longest_start = 45
 
 // Every comparator of `current` swaps something on some input. Its first `cut` are this round's
 // head.
@@ -52,6 +58,11 @@ type Team {
   patterns: List<Pattern> = [],
   hand_size: HandSize,
 }
+  claim every seat in 0..seat_count {
+    has_size(@tails[seat], @tail_sizes[seat])
+      and @tail_sizes[seat] <= longest_start + 1
+      and @best_sizes[seat] <= longest_start
+  }
 
 // Runs the walks until they have no candidates left.
 pub fn run(edit walks: [Walk], hand_size: HandSize) {
@@ -84,13 +95,19 @@ fn Team.run_round(edit self, edit walks: [Walk]) {
   for seat in 0..@seated.size { @sit(Seat(seat), edit walks[@seated[seat]]) }
 
   for tried in 0..min(most_left, candidates_per_round) {
-    each_seat(@try_candidates(), seat => {
+    better = @try_candidates()
+    each_seat(better, seat => {
+      invariant every s in 0..seat_count {
+        @best_sizes[s] <= longest_start
+          and (not has_bit(better, s) or @tail_sizes[s] <= longest_start)
+      }
+
       // A walk whose candidates have run out carries on with its team, but finds nothing more.
       edit walk = walks[@seated[seat]]
       if tried < walk.candidates_left {
         walk.best = walk.current[..walk.cut]
         tails.unpack(@tails[seat], edit walk.best)
-        @best_sizes[seat] = walk.best.size - walk.cut
+        @best_sizes[seat] = Int(@tail_sizes[seat])
       }
     })
   }
@@ -110,6 +127,8 @@ fn Walk.choose_head(edit self) {
 }
 
 fn Team.sit(edit self, seat: Seat, edit walk: Walk) {
+  require max(walk.current.size, walk.best.size) - walk.cut <= longest_start
+
   // The patterns are shuffled, so that a bad tail fails early. Within a batch, order doesn't
   // matter.
   @outputs.find(walk.current[..walk.cut], batch_size, edit @patterns)
@@ -124,6 +143,10 @@ fn Team.sit(edit self, seat: Seat, edit walk: Walk) {
 
 // Tries one candidate for each walk, and returns the seats whose tails now beat their best.
 simd fn Team.try_candidates(edit self) -> Seats {
+  claim every seat in 0..seat_count {
+    if has_bit(result, seat) { @tail_sizes[seat] < @best_sizes[seat] }
+  }
+
   simd512.enable()
   @plans.draw(@tail_sizes, @hand_size, edit @rngs)
   @limits = smalls(seat => {
@@ -137,11 +160,14 @@ simd fn Team.try_candidates(edit self) -> Seats {
   })
 
   for seat in 0..seat_count { @candidates.tails[seat] = @tails[seat] }
-  @plans.apply(Seats((1 << @seated.size) - 1), edit @candidates.tails)
+  seated = Seats((1 << @seated.size) - 1)
+  @plans.apply(seated, edit @candidates.tails)
 
   // A tail that came out the same would sort, and would have nothing to prune.
   var changed: Seats = 0
   for seat in 0..seat_count {
+    invariant every s in 0..seat_count { has_bit(seated, s) or not has_bit(changed, s) }
+
     differences = masks.bitmask_x64(k => @candidates.tails[seat][k] != @tails[seat][k])
     changed |= seat_if(differences != 0, seat)
   }
@@ -152,28 +178,111 @@ simd fn Team.try_candidates(edit self) -> Seats {
 // Moves to each candidate that's within its limit once it's pruned of the comparators that never
 // swapped anything. Returns the seats whose tails now beat their best.
 inline fn Team.accept(edit self, sorting: Seats) -> Seats {
+  proved require every seat in 0..seat_count {
+    if has_bit(sorting, seat) {
+      has_size(@candidates.tails[seat], @candidates.sizes[seat])
+        and @limits[seat] <= longest_start + 1
+    }
+  }
+
+  claim every seat in 0..seat_count {
+    if has_bit(result, seat) { @tail_sizes[seat] < @best_sizes[seat] }
+  }
+
   var accepted: Seats = 0
   each_seat(sorting, seat => {
+    invariant every s in 0..seat_count {
+      if has_bit(accepted, s) {
+        has_bit(sorting, s) and @candidates.needed(s).count_ones() <= @limits[s]
+      }
+    }
+
     accepted |= seat_if(@candidates.needed(seat).count_ones() <= Int(@limits[seat]), seat)
   })
 
   var idle = [u64(0); seat_count], pruning: Seats = 0, better: Seats = 0
-  each_seat(accepted, seat => {
-    needed = @candidates.needed(seat)
+  var waiting = accepted
+  while waiting != 0 {
+    invariant every seat in 0..seat_count { has_bit(accepted, seat) or not has_bit(waiting, seat) }
+    invariant is_pruned_but_for(idle, pruning, @tails, @tail_sizes)
+    invariant every s in 0..seat_count { @tail_sizes[s] <= longest_start + 1 }
+    invariant every s in 0..seat_count {
+      if has_bit(better | pruning, s) { not has_bit(waiting, s) }
+    }
+
+    invariant every s in 0..seat_count {
+      if has_bit(better, s) { @tail_sizes[s] < @best_sizes[s] }
+    }
+
+    seat = pop_seat(edit waiting)
     @tails[seat] = @candidates.tails[seat]
+    positions = tails.positions(@candidates.tails[seat])
+    needed = @candidates.needed(seat) & positions
     @tail_sizes[seat] = Small(needed.count_ones())
-    idle[seat] = tails.positions(@candidates.tails[seat]) & ~needed
+    idle[seat] = positions & ~needed
+    proof counts_add_up(positions, @candidates.needed(seat), @candidates.sizes[seat])
     pruning |= seat_if(idle[seat] != 0, seat)
     better |= seat_if(needed.count_ones() < @best_sizes[seat], seat)
-  })
-
-  while pruning != 0 {
-    each_seat(replace(edit pruning, 0), seat => {
-      tails.remove(edit @tails[seat], u8(idle[seat].trailing_zeros()))
-      idle[seat] = masks.clear_first_set_bit(idle[seat]) >> 1
-      pruning |= seat_if(idle[seat] != 0, seat)
-    })
   }
 
+  prune(pruning, edit idle, edit @tails, proof_only(@tail_sizes))
   better
+}
+
+// Removes each seat's idle comparators. The seats take turns, to overlap their work.
+inline fn prune(
+  seats: Seats,
+  edit idle: Words,
+  edit all: [Tail; seat_count],
+  sizes: ProofOnly<Smalls>,
+) {
+  proved require is_pruned_but_for(idle, seats, all, sizes)
+  claim every seat in 0..seat_count { has_size(all[seat], sizes[seat]) }
+
+  var pruning = seats
+  while pruning != 0 {
+    invariant is_pruned_but_for(idle, pruning, all, sizes)
+
+    var waiting = replace(edit pruning, 0)
+    while waiting != 0 {
+      invariant is_pruned_but_for(idle, pruning | waiting, all, sizes)
+      invariant every s in 0..seat_count { not has_bit(waiting, s) or not has_bit(pruning, s) }
+
+      seat = pop_seat(edit waiting)
+      proof one_fewer_idle(idle[seat], sizes[seat] + idle[seat].count_ones())
+      tails.remove(edit all[seat], u8(idle[seat].trailing_zeros()))
+      idle[seat] = masks.clear_first_set_bit(idle[seat]) >> 1
+      pruning |= seat_if(idle[seat] != 0, seat)
+    }
+  }
+}
+
+// Each tail will have its size once its idle comparators are gone, and just these seats have any.
+spec fn is_pruned_but_for(
+  idle: Words,
+  seats: Seats,
+  all: [Tail; seat_count],
+  sizes: Smalls,
+) -> Bool {
+  every seat in 0..seat_count {
+    size = sizes[seat] + idle[seat].count_ones()
+    has_size(all[seat], size)
+      and 64 - idle[seat].leading_zeros() <= size
+      and has_bit(seats, seat) == (idle[seat] != 0)
+  }
+}
+
+proof fn counts_add_up(positions: u64, needed: u64, size: Int) {
+  require 0 <= size <= 64, every k in 0..64 { has_bit(positions, k) == (k < size) }
+  claim (needed & positions).count_ones() <= needed.count_ones() by bits
+  claim (needed & positions).count_ones() + (positions & ~(needed & positions)).count_ones()
+    == size by bits
+  claim 64 - (positions & ~(needed & positions)).leading_zeros() <= size by bits
+}
+
+proof fn one_fewer_idle(idle: u64, size: Int) {
+  require idle != 0, 64 - idle.leading_zeros() <= size <= 64
+  claim idle.trailing_zeros() < size by bits
+  claim (masks.clear_first_set_bit(idle) >> 1).count_ones() == idle.count_ones() - 1 by bits
+  claim 64 - (masks.clear_first_set_bit(idle) >> 1).leading_zeros() <= size - 1 by bits
 }
