@@ -275,6 +275,8 @@ inline fn Mutations.swap_wires_of(self, seats: Seats, edit candidates: [Tail; se
 // Puts the comparators in layers, with some put off at random, so that cutting the sequence gives a
 // different head each time. Two that share a wire keep their order, so it does the same as before.
 pub fn shuffle_layers(comparators: [Comparator], edit rng: Rng) -> List<Comparator> {
+  claim result.size == comparators.size
+
   var depths = [0; max_hand_size], layers = List.filled(comparators.size, 0)
   var starts = List.filled(2 * comparators.size + 1, 0)
   for position, comparator in comparators {

@@ -50,7 +50,14 @@ pub fn pack(comparators: [Comparator]) -> Tail {
 
 // Adds the tail to the end of a list.
 pub fn unpack(tail: Tail, edit comparators: List<Comparator>) {
-  for step in tail {
+  claim every size in 0..=max_tail_size {
+    if has_size(tail, size) { comparators.size == (old comparators).size + size }
+  }
+
+  for position, step in tail {
+    invariant comparators.size == (old comparators).size + position
+    invariant every k in 0..position { tail[k] != 0 }
+
     if step == 0 { return }
     comparators.push(Comparator { low: low_wire(step), high: high_wire(step) })
   }
