@@ -12,6 +12,7 @@ import ./outputs { Outputs, Pattern }
 import ./seats {
   Seat, Seats, Small, Smalls, Words, each_seat, has_seat, pop_seat, seat_count, seat_if, smalls,
 }
+import ./standard
 import ./tails { Tail, has_size }
 
 const candidates_per_round = 250
@@ -29,7 +30,7 @@ const mending_slack = 2
 const longest_start = 45
 
 // Every comparator of `current` swaps something on some input. Its first `cut` are this round's
-// head.
+// head. One that has run out of candidates may have drifted below its best, with its team.
 pub type Walk {
   pub readonly best: List<Comparator>,
   current: List<Comparator>,
@@ -37,8 +38,12 @@ pub type Walk {
   candidates_left: Int,
   rng: Rng,
 }
+  claim @best.size <= standard.max_size and @current.size <= standard.max_size + 1
+  claim @candidates_left <= 0 or @best.size <= @current.size
 
 pub fn Walk.new(start: Network, candidates: Int, rng: Rng) -> Walk {
+  proved require start.comparators.size <= standard.max_size
+
   Walk { best: start.comparators, current: start.comparators, candidates_left: candidates, rng }
 }
 
@@ -69,38 +74,88 @@ pub fn run(edit walks: [Walk], hand_size: HandSize) {
   require hand_size >= 2
 
   var team = Team { outputs: Outputs.new(hand_size), hand_size }, waiting = Deque<Int>()
-  for index in 0..walks.size { waiting.push_back(index) }
+  for index in 0..walks.size {
+    invariant are_ready(waiting.stand_in(), walks)
+      and every other in waiting.stand_in() { other < index }
+
+    if walks[index].candidates_left > 0 { waiting.push_back(index) }
+  }
+
   while not waiting.is_empty() {
+    invariant are_ready(waiting.stand_in(), walks)
+
     team.seated.clear()
     while team.seated.size < seat_count and waiting.pop_front() is some(index) {
+      invariant are_ready(team.seated + waiting.stand_in(), walks)
+
       team.seated.push(index)
     }
 
     team.run_round(edit walks)
-    for index in team.seated {
+    for seat, index in team.seated {
+      invariant are_ready(waiting.stand_in(), walks)
+      invariant every later in team.seated[seat..] { not waiting.stand_in().has(later) }
+
       if walks[index].candidates_left > 0 { waiting.push_back(index) }
     }
   }
 }
 
 fn Team.run_round(edit self, edit walks: [Walk]) {
+  proved require @seated.size <= seat_count and are_ready(@seated, walks)
+  claim is_permutation(@seated, old @seated)
+  claim every index in 0..walks.size {
+    @seated.has(index) or walks[index].candidates_left == (old walks)[index].candidates_left
+  }
+
   var most_left = 0
-  for index in @seated {
+  for seat, index in @seated {
+    invariant have_same_budgets(walks, old walks)
+    invariant every earlier in @seated[..seat] { has_short_tail(walks[earlier]) }
+
     walks[index].choose_head()
     most_left = max(most_left, walks[index].candidates_left)
   }
 
   // Neighboring seats run their tails together, for as long as the longest takes.
   @seated.sort_by(index => walks[index].current.size - walks[index].cut)
-  for seat in 0..@seated.size { @sit(Seat(seat), edit walks[@seated[seat]]) }
+  proof permutation_distinct(@seated, old @seated, index => index)
+  spec seated = @seated
+  prove are_ready(seated, walks)
+  for seat in 0..@seated.size {
+    invariant @seated == seated and have_same_budgets(walks, old walks)
+    invariant every index in seated { has_short_tail(walks[index]) }
+    invariant every s in 0..seat {
+      is_in_step(walks[seated[s]], @tail_sizes[s], @best_sizes[s], 0)
+    }
+
+    @sit(Seat(seat), edit walks[@seated[seat]])
+  }
 
   for tried in 0..min(most_left, candidates_per_round) {
-    better = @try_candidates()
-    each_seat(better, seat => {
+    invariant @seated == seated and have_same_budgets(walks, old walks)
+    invariant every s in 0..seated.size {
+      is_in_step(walks[seated[s]], @tail_sizes[s], @best_sizes[s], tried)
+    }
+
+    var better = @try_candidates()
+    while better != 0 {
+      invariant @seated == seated and have_same_budgets(walks, old walks)
       invariant every s in 0..seat_count {
         @best_sizes[s] <= longest_start
-          and (not has_bit(better, s) or @tail_sizes[s] <= longest_start)
+          and (not has_bit(better, s) or @tail_sizes[s] < @best_sizes[s])
       }
+
+      invariant every s in 0..seated.size {
+        is_in_step(
+          walks[seated[s]],
+          @tail_sizes[s],
+          @best_sizes[s],
+          if has_bit(better, s) { none } else { tried + 1 },
+        )
+      }
+
+      seat = pop_seat(edit better)
 
       // A walk whose candidates have run out carries on with its team, but finds nothing more.
       edit walk = walks[@seated[seat]]
@@ -109,10 +164,18 @@ fn Team.run_round(edit self, edit walks: [Walk]) {
         tails.unpack(@tails[seat], edit walk.best)
         @best_sizes[seat] = Int(@tail_sizes[seat])
       }
-    })
+    }
   }
 
   for seat, index in @seated {
+    invariant every other in 0..walks.size {
+      seated.has(other) or walks[other].candidates_left == (old walks)[other].candidates_left
+    }
+
+    invariant every s in seat..seated.size {
+      is_in_step(walks[seated[s]], @tail_sizes[s], @best_sizes[s], candidates_per_round)
+    }
+
     edit walk = walks[index]
     walk.current.truncate(walk.cut)
     tails.unpack(@tails[seat], edit walk.current)
@@ -122,12 +185,23 @@ fn Team.run_round(edit self, edit walks: [Walk]) {
 }
 
 fn Walk.choose_head(edit self) {
+  claim @candidates_left == old @candidates_left
+  claim if @candidates_left > 0 { has_short_tail(self) }
+
   @current = mutation.shuffle_layers(@current, edit @rng)
   @cut = @current.size * @rng.between(min_head_percent, max_head_percent) / 100
 }
 
 fn Team.sit(edit self, seat: Seat, edit walk: Walk) {
-  require max(walk.current.size, walk.best.size) - walk.cut <= longest_start
+  proved require has_short_tail(walk)
+  claim has_short_tail(walk) and walk.candidates_left == old walk.candidates_left
+  claim is_in_step(walk, @tail_sizes[seat], @best_sizes[seat], 0)
+  claim @seated == old @seated
+  claim every other in 0..seat_count {
+    other == seat
+      or (@tail_sizes[other] == (old @tail_sizes)[other]
+        and @best_sizes[other] == (old @best_sizes)[other])
+  }
 
   // The patterns are shuffled, so that a bad tail fails early. Within a batch, order doesn't
   // matter.
@@ -143,8 +217,10 @@ fn Team.sit(edit self, seat: Seat, edit walk: Walk) {
 
 // Tries one candidate for each walk, and returns the seats whose tails now beat their best.
 simd fn Team.try_candidates(edit self) -> Seats {
+  claim @seated == old @seated and @best_sizes == old @best_sizes
+  claim are_reported(result, old @tail_sizes, @tail_sizes, @best_sizes)
   claim every seat in 0..seat_count {
-    if has_bit(result, seat) { @tail_sizes[seat] < @best_sizes[seat] }
+    @tail_sizes[seat] <= max((old @tail_sizes)[seat], @best_sizes[seat] + 1)
   }
 
   simd512.enable()
@@ -185,8 +261,10 @@ inline fn Team.accept(edit self, sorting: Seats) -> Seats {
     }
   }
 
+  claim @seated == old @seated and @best_sizes == old @best_sizes
+  claim are_reported(result, old @tail_sizes, @tail_sizes, @best_sizes)
   claim every seat in 0..seat_count {
-    if has_bit(result, seat) { @tail_sizes[seat] < @best_sizes[seat] }
+    @tail_sizes[seat] <= max((old @tail_sizes)[seat], (old @limits)[seat])
   }
 
   var accepted: Seats = 0
@@ -210,9 +288,8 @@ inline fn Team.accept(edit self, sorting: Seats) -> Seats {
       if has_bit(better | pruning, s) { not has_bit(waiting, s) }
     }
 
-    invariant every s in 0..seat_count {
-      if has_bit(better, s) { @tail_sizes[s] < @best_sizes[s] }
-    }
+    invariant are_reported(better, old @tail_sizes, @tail_sizes, @best_sizes)
+    invariant every s in 0..seat_count { @tail_sizes[s] <= max((old @tail_sizes)[s], @limits[s]) }
 
     seat = pop_seat(edit waiting)
     @tails[seat] = @candidates.tails[seat]
@@ -253,6 +330,41 @@ inline fn prune(
       tails.remove(edit all[seat], u8(idle[seat].trailing_zeros()))
       idle[seat] = masks.clear_first_set_bit(idle[seat]) >> 1
       pruning |= seat_if(idle[seat] != 0, seat)
+    }
+  }
+}
+
+// These are different walks, and each has candidates left.
+spec fn are_ready(indexes: [Int], walks: [Walk]) -> Bool {
+  indexes.all_distinct(index => index)
+    and every index in indexes { 0 <= index < walks.size and walks[index].candidates_left > 0 }
+}
+
+spec fn have_same_budgets(a: [Walk], b: [Walk]) -> Bool {
+  a.size == b.size
+    and every index in 0..a.size { a[index].candidates_left == b[index].candidates_left }
+}
+
+spec fn has_short_tail(walk: Walk) -> Bool {
+  walk.cut <= walk.current.size and walk.best.size <= walk.current.size <= walk.cut + longest_start
+}
+
+// A seat's sizes agree with its walk's. Its tail is no shorter than the best, if the walk had the
+// budget for all that were tried. That's none while a shorter tail is waiting to be recorded.
+spec fn is_in_step(walk: Walk, tail_size: Int, best_size: Int, tried: Int?) -> Bool {
+  walk.cut <= walk.current.size
+    and walk.best.size == walk.cut + best_size
+    and walk.cut + tail_size <= standard.max_size + 1
+    and (tried is not some(count) or count > walk.candidates_left or best_size <= tail_size)
+}
+
+// These seats beat their best, and they include every one that has just come to.
+spec fn are_reported(seats: Seats, before: Smalls, after: Smalls, best: [Int; seat_count]) -> Bool {
+  every seat in 0..seat_count {
+    if has_bit(seats, seat) {
+      after[seat] < best[seat]
+    } else {
+      after[seat] >= min(before[seat], best[seat])
     }
   }
 }
