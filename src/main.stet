@@ -68,11 +68,19 @@ fn print_shortest(hand_size: HandSize, options: SearchOptions) {
 
 // Every command that uses a routine checks it first, since its file may have been edited.
 fn load(file: cli.File) -> Verified {
+  claim if succeeds {
+    any io.read_text(path, _) returned text {
+      path == file.path() and routine.read(text) returns network and result.network == network
+    }
+  }
+
   text = io.read_text(file.path())
   zero_one.verify(routine.read(text)) catch e { fail Rejected { message: "{file.text()}: {e}" } }
 }
 
 fn check(file: cli.File) {
+  claim before io.write_stdout(_) { load(file) returned _ }
+
   network = load(file).network
   inputs = (1 << network.hand_size).with_commas()
   io.write_stdout("{describe(network)}: sorts all {inputs} hands of zeros and ones\n")
@@ -132,6 +140,10 @@ fn bad_hand(line_number: Int, hand_size: HandSize) -> Rejected {
 }
 
 fn run_trial(file: cli.File, options: TrialOptions) {
+  claim before trial.compare(used, _, _) {
+    any load(_) returned loaded { loaded.network == used }
+  }
+
   network = load(file).network
   tally = trial.compare(network, options.hands, options.seed) catch e {
     panic("a verified routine is wrong: {e}")
