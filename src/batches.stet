@@ -115,23 +115,13 @@ pub inline fn list_inversions(rows: Rows, misplaced: Wires, edit pairs: [Step; m
   // With fixed bounds, the loops are unrolled and have no branches.
   if last - first < window_size {
     for high in 1..window_size {
-      invariant are_listed(pairs, count)
-
       for low in 0..high {
-        invariant are_listed(pairs, count)
-
         list_if_inverted(rows, first + u8(low), first + u8(high), edit pairs, edit count)
       }
     }
   } else {
     for high in first + 1..=last {
-      invariant are_listed(pairs, count)
-
-      for low in first..high {
-        invariant are_listed(pairs, count)
-
-        list_if_inverted(rows, low, high, edit pairs, edit count)
-      }
+      for low in first..high { list_if_inverted(rows, low, high, edit pairs, edit count) }
     }
   }
 

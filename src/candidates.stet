@@ -75,7 +75,6 @@ pub simd fn Candidates.complete(edit self, seats: Seats, edit rngs: Generators) 
   var running = seats, sorting: Seats = 0, batch: u16 = 0
   while running != 0 {
     invariant (running | sorting) & ~seats == 0
-    invariant only_grew(old self, self)
 
     @run(running, batch)
     if @find_misplaced(running, batch) { running &= ~@mend_or_drop(running, batch, edit rngs) }
@@ -159,8 +158,6 @@ simd fn Candidates.mend_or_drop(
   simd512.enable()
   var dropped: Seats = 0
   loop {
-    invariant only_grew(old self, self)
-
     counts = smalls(seat => u64(@misplaced[seat].count_ones()))
     unsorted = seats & ~dropped & seats_where(seat => counts[seat] != 0)
 
@@ -190,8 +187,6 @@ simd fn Candidates.mend(edit self, seats: Seats, batch: u16, edit rngs: Generato
   simd512.enable()
   var pairs = [Step(0); max_pairs]
   each_seat(seats, seat => {
-    invariant only_grew(old self, self)
-
     edit rows = @benches[seat].rows
     count = batches.list_inversions(rows, @misplaced[seat], edit pairs)
     step = pairs[rngs.below_at(seat, count)]
@@ -213,8 +208,6 @@ inline fn Candidates.mend_neighbors(edit self, seats: Seats, edit rngs: Generato
 
   rngs.advance(seat => has_seat(seats, seat))
   each_seat(seats, seat => {
-    invariant only_grew(old self, self)
-
     low = Wire(replace(edit @misplaced[seat], 0).trailing_zeros() / words_per_row)
     @append(seat, tails.step_between(low, Wire(low + 1)))
   })

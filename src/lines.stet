@@ -84,12 +84,12 @@ simd fn read_hands(text: [u8], hand_size: HandSize, edit tiles: Columns) -> (Siz
   simd512.enable()
   var at: Size = 0, numbers = [u8(0); window_size + 1]
   for column in 0..column_count {
+    // The columns so far hold the lines before `at`.
     invariant column <= at <= text.size and has_read(text, column, at, hand_size, tiles)
 
     spec before = tiles
     size = if text.slice(at, at + window_reach) is some(window)
         and read_usual_line(window, hand_size, column, edit numbers, edit tiles) is some(usual) {
-      prove window[..usual - 1] == text[at..][..usual - 1]
       usual
     } else {
       read_any_line(text[at..], hand_size, column, edit tiles) else {
@@ -99,7 +99,6 @@ simd fn read_hands(text: [u8], hand_size: HandSize, edit tiles: Columns) -> (Siz
     }
 
     proof earlier_hands_stay(text, column, at, hand_size, before, tiles)
-    proof one_more_hand(text, column, at, size, hand_size, tiles)
     at += size
   }
 
@@ -192,14 +191,8 @@ inline fn read_numbers(window: [u8], edit numbers: [u8; window_size + 1]) -> u64
 
   var too_large: u64 = 0
   for k in 0..window_size {
-    invariant every j in k..window_size { not has_bit(too_large, j) }
-    invariant every j in 0..k {
-      is_number(window[j], window[j + 1], window[j + 2], numbers[j], has_bit(too_large, j))
-    }
-
     (number, overflows) = read_number(window[k], window[k + 1], window[k + 2])
     numbers[k] = number
-    proof set_bit_if(too_large, k, overflows)
     too_large |= if overflows { u64(1) << k } else { 0 }
   }
 
@@ -243,7 +236,7 @@ inline fn take_tiles(
   for wire in 0..max_hand_size {
     spec done = min(wire, hand_size)
 
-    invariant keeps_other_columns(tiles, old tiles, column)
+    // `from` is the end of the last word that was taken, and `left` marks the words after it.
     invariant 0 <= from <= line.size
       and is_between_words(line, from)
       and marks_words(left, line, from)
@@ -256,7 +249,6 @@ inline fn take_tiles(
       spec start = masks.first_set_bit(left)
       proof first_marked_word(line, from, left, start, masks.clear_first_set_bit(left))
       spec from = line.word_end(start)
-      prove words[wire] == line[start..from]
       tiles[wire][column] = numbers[masks.first_set_bit(left)]
       left = masks.clear_first_set_bit(left)
     }
@@ -295,6 +287,7 @@ simd fn print_hands(
 
   var at: Size = 0
   for column in 0..count {
+    // No line is longer than a window, so there's always room for the next.
     invariant at <= column * window_size and printed[..at] == lines_for(tiles, column, hand_size)
 
     at += print_hand(tiles, column, hand_size, edit printed[at..at + window_size])

@@ -180,8 +180,6 @@ inline fn Mutations.apply(self, seats: Seats, edit candidates: [Tail; seat_count
   })
 
   each_seat(seats & @seats_with(move), seat => {
-    invariant @has_applied(seats, before, candidates)
-
     tails.move(edit candidates[seat], @at[seat], @first[seat])
   })
 
@@ -207,6 +205,8 @@ inline fn Mutations.remove_from(self, seats: Seats, edit candidates: [Tail; seat
   var waiting = seats
   while waiting != 0 {
     invariant every seat in 0..seat_count { has_bit(seats, seat) or not has_bit(waiting, seat) }
+
+    // Each seat loses a comparator exactly once.
     invariant are_resized(seats, waiting, -1, before, candidates)
 
     seat = pop_seat(edit waiting)

@@ -86,7 +86,6 @@ pub fn Pieces.next(edit self) -> Piece? {
   @unfinished.clear()
   loop {
     invariant size <= buffer.size and buffer[..size] == carried + @arrived
-    invariant @unfinished.is_empty() and not @has_ended
 
     if size == buffer.size { buffer.grow_by(read_size, 0) }
     count = read_into(edit buffer[size..])

@@ -54,10 +54,7 @@ pub fn unpack(tail: Tail, edit comparators: List<Comparator>) {
     if has_size(tail, size) { comparators.size == (old comparators).size + size }
   }
 
-  for position, step in tail {
-    invariant comparators.size == (old comparators).size + position
-    invariant every k in 0..position { tail[k] != 0 }
-
+  for step in tail {
     if step == 0 { return }
     comparators.push(Comparator { low: low_wire(step), high: high_wire(step) })
   }
@@ -137,6 +134,10 @@ pub inline fn swap_wires(edit tail: Tail, from: u8, pair: Step) -> Int {
   var steps = load(tail), upside_down: u64 = 0
   for k in 0..max_tail_size {
     (low, high) = (names[low_wire(steps[k])], names[high_wire(steps[k])])
+
+    // Different wires keep different names, so a comparator stays one.
+    prove (low != high) == joins_two_wires(steps[k])
+    proof packs_two_wires(low, high)
     is_changed = (u8(k) >= from) & (steps[k] != 0)
     tail[k] = if is_changed { low | (high << 4) } else { steps[k] }
     upside_down |= if is_changed & (low > high) { u64(1) << k } else { 0 }
@@ -194,6 +195,10 @@ pub spec fn keeps_size(before: Tail, after: Tail, least: Int) -> Bool {
   every size in least..=max_tail_size {
     if has_size(before, size) { has_size(after, size) }
   }
+}
+
+proof fn packs_two_wires(low: Wire, high: Wire) {
+  claim joins_two_wires(low | (high << 4)) == (low != high)
 }
 
 spec fn are_distinct(names: [Wire; max_hand_size]) -> Bool {

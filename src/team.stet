@@ -110,7 +110,6 @@ fn Team.run_round(edit self, edit walks: [Walk]) {
 
   var most_left = 0
   for seat, index in @seated {
-    invariant have_same_budgets(walks, old walks)
     invariant every earlier in @seated[..seat] { has_short_tail(walks[earlier]) }
 
     walks[index].choose_head()
@@ -122,25 +121,16 @@ fn Team.run_round(edit self, edit walks: [Walk]) {
   proof permutation_distinct(@seated, old @seated, index => index)
   spec seated = @seated
   prove are_ready(seated, walks)
-  for seat in 0..@seated.size {
-    invariant @seated == seated and have_same_budgets(walks, old walks)
-    invariant every index in seated { has_short_tail(walks[index]) }
-    invariant every s in 0..seat {
-      is_in_step(walks[seated[s]], @tail_sizes[s], @best_sizes[s], 0)
-    }
-
-    @sit(Seat(seat), edit walks[@seated[seat]])
-  }
+  for seat in 0..@seated.size { @sit(Seat(seat), edit walks[@seated[seat]]) }
 
   for tried in 0..min(most_left, candidates_per_round) {
-    invariant @seated == seated and have_same_budgets(walks, old walks)
+    // This is what bounds each walk's size at the end of the round, and so its next tail.
     invariant every s in 0..seated.size {
       is_in_step(walks[seated[s]], @tail_sizes[s], @best_sizes[s], tried)
     }
 
     var better = @try_candidates()
     while better != 0 {
-      invariant @seated == seated and have_same_budgets(walks, old walks)
       invariant every s in 0..seat_count {
         @best_sizes[s] <= longest_start
           and (not has_bit(better, s) or @tail_sizes[s] < @best_sizes[s])
@@ -168,10 +158,6 @@ fn Team.run_round(edit self, edit walks: [Walk]) {
   }
 
   for seat, index in @seated {
-    invariant every other in 0..walks.size {
-      seated.has(other) or walks[other].candidates_left == (old walks)[other].candidates_left
-    }
-
     invariant every s in seat..seated.size {
       is_in_step(walks[seated[s]], @tail_sizes[s], @best_sizes[s], candidates_per_round)
     }
@@ -288,7 +274,6 @@ inline fn Team.accept(edit self, sorting: Seats) -> Seats {
       if has_bit(better | pruning, s) { not has_bit(waiting, s) }
     }
 
-    invariant are_reported(better, old @tail_sizes, @tail_sizes, @best_sizes)
     invariant every s in 0..seat_count { @tail_sizes[s] <= max((old @tail_sizes)[s], @limits[s]) }
 
     seat = pop_seat(edit waiting)
@@ -338,11 +323,6 @@ inline fn prune(
 spec fn are_ready(indexes: [Int], walks: [Walk]) -> Bool {
   indexes.all_distinct(index => index)
     and every index in indexes { 0 <= index < walks.size and walks[index].candidates_left > 0 }
-}
-
-spec fn have_same_budgets(a: [Walk], b: [Walk]) -> Bool {
-  a.size == b.size
-    and every index in 0..a.size { a[index].candidates_left == b[index].candidates_left }
 }
 
 spec fn has_short_tail(walk: Walk) -> Bool {

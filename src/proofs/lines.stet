@@ -44,30 +44,6 @@ proof fn number_is_tile(window: [u8], end: Int, at: Int, number: u8, overflows: 
   }
 
   claim is_tile_at(window[..end], at, number)
-
-  spec line = window[..end]
-  spec size = if not window[at + 1].is_digit() {
-    1
-  } else if not window[at + 2].is_digit() {
-    2
-  } else {
-    3
-  }
-
-  prove at + size <= end
-  prove line.word_end(at) == at + size by { unfold line.word_end(at) 4 }
-  prove value_of_digits(line[at..at + size], 10) == number by {
-    unfold value_of_digits(line[at..at + size], 10) 4
-  }
-}
-
-proof fn spaces_until_a_word(line: [u8], from: Int, to: Int) {
-  require 0 <= from <= to <= line.size, is_between_words(line, from)
-  require every k in from..to { not starts_word(line, k) }
-  claim every k in from..to { line[k].is_space() }
-
-  spec first = line.word_start(from)
-  prove first >= to or starts_word(line, first)
 }
 
 proof fn first_marked_word(line: [u8], from: Int, mask: u64, start: Int, rest: u64) {
@@ -78,17 +54,11 @@ proof fn first_marked_word(line: [u8], from: Int, mask: u64, start: Int, rest: u
   claim line[from..].word_list()
     == [line[start..line.word_end(start)]] + line[line.word_end(start)..].word_list()
   claim marks_words(rest, line, line.word_end(start))
-
-  spaces_until_a_word(line, from, start)
-  hands.next_word(line, from, start, line.word_end(start))
 }
 
 proof fn no_marked_word(line: [u8], from: Int) {
   require 0 <= from <= line.size < 64, is_between_words(line, from), marks_words(0, line, from)
   claim line[from..].word_list() == []
-
-  spaces_until_a_word(line, from, line.size)
-  hands.skip_spaces(line, from, line.size)
 }
 
 proof fn earlier_hands_stay(
@@ -101,29 +71,6 @@ proof fn earlier_hands_stay(
 ) {
   require has_read(text, count, size, hand_size, before), keeps_other_columns(tiles, before, count)
   claim has_read(text, count, size, hand_size, tiles)
-
-  prove every column in 0..count {
-    hand_in(tiles, column, hand_size) == hand_in(before, column, hand_size)
-  }
-}
-
-proof fn one_more_hand(
-  text: [u8],
-  count: Column,
-  at: Int,
-  size: Int,
-  hand_size: HandSize,
-  tiles: Columns,
-) {
-  require has_read(text, count, at, hand_size, tiles),
-    is_read(text[at..], size, hand_size, tiles, count)
-  claim has_read(text, count + 1, at + size, hand_size, tiles)
-
-  spec all = text.parts('\n')
-  prove text[at..].find_or_end('\n') == size - 1
-  prove text[at..].parts('\n') == [text[at..][..size - 1]] + text[at + size..].parts('\n')
-  prove all[count] == text[at..][..size - 1]
-  prove all[..count + 1] == all[..count] + [all[count]]
 }
 
 // Sorted columns print as their lines should, and in no more room than those took.
@@ -139,7 +86,6 @@ proof fn prints_sorted_lines(tiles: Columns, batch: [List<u8>], hand_size: HandS
 
   if batch.last() is some(last) {
     prints_sorted_lines(tiles, batch[..batch.size - 1], hand_size)
-    prove batch == batch[..batch.size - 1] + [last]
     hands.never_printed_longer(last, hand_in(tiles, batch.size - 1, hand_size))
   }
 }
