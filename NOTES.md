@@ -10,7 +10,8 @@
 3. No tile is lost or made up, and duplicates are kept.
 4. A routine is a straight run of minimum and maximum steps, with no branch or loop.
 5. The same size, seed and budget always give me the same network, on any number of cores.
-6. I never get a longer network than the standard one, or a longer one for a larger budget.
+6. I get a routine for the size that I asked for. It's never longer than the standard network, or
+   longer for a larger budget.
 7. Tens of thousands of candidates and a million hands take seconds.
 
 ## Other rules
@@ -23,4 +24,7 @@
   backslash, `??/` or a carriage return inside it is refused, since C could read it differently.
 - `sort` stops at the first line that isn't a whole hand, even a blank one, after printing the
   hands before it.
+- In `sort`'s input, tiles are decimal numbers that may have zeros in front, with spaces, tabs,
+  carriage returns or form feeds between them. A byte-order mark at the start is skipped, and the
+  last line needs no newline.
 - A seed gives the same network on every machine, for as long as the search itself isn't changed.

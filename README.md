@@ -73,15 +73,39 @@ The tests keep a plain version of each, which the fast one has to match exactly,
 numbers that it uses. A change to the search has to be made in src/plain.tests too.
 
 ## What's proved
-- `search` prints a routine only for a network that has passed the zero-one check.
-- That check passes a network exactly when it orders every hand of zeros and ones.
+**The check**
+- The zero-one check passes a network exactly when it orders every hand of zeros and ones.
 - A network that passes, run by this tool, orders every hand of bytes exactly as insertion sort
   does, and keeps every tile, including duplicates. That's proved of the code that runs 64 hands at
   once, and of the insertion sort that `trial` compares it with.
+- `check` reports success, and `sort` and `trial` run a routine, only once the network that was read
+  from its file has passed. Reading a routine's text is only tested.
+
+**`search`**
+- Whatever it prints reads back as a network that has passed the check, is for the hand size on the
+  command line, and is no longer than the standard one. Reading back and passing hold because
+  they're checked on every call (see below). That it does print a routine is only tested.
+- A candidate's tail never has more than 48 comparators, even once it's mended, and an insertion
+  never pushes one off the end of the 64 places that hold it.
+- The formula that divides the walks into shares for the cores leaves none out and takes none twice.
+  That any number of cores then gives the same network is only tested.
+
+**`sort`** cuts its input into pieces, and the proofs are about one piece at a time.
+- Cutting a piece loses no byte and splits no line, wherever the reads end. It changes only a
+  byte-order mark at the start, and adds a newline to a last line that lacks one.
+- All that `sort` prints is sorted pieces. For each line of a piece, up to the first that isn't a
+  hand, it prints one line with just that line's tiles, in order. That covers the fast reader, the
+  slow one and the printer, from the bytes that were read to the bytes that are written.
+- A piece is cut short only at a line that isn't a hand, and printing it then ends in a failure.
+- The sorted lines overwrite the piece, and never overtake what's still to be read. Sorting a piece
+  always ends, and never panics.
 
 ## What's checked at run time
+- The search's winner is put through the zero-one check.
 - Before a routine is printed, it's read back, and has to give the network that was checked.
-- `check`, `sort` and `trial` put a routine through the zero-one check before they use it.
+
+If either ever failed, the program would panic and print no routine. Some indexes and conversions
+are also checked as they run, such as those in the search.
 
 ## What's only tested
 - That the text means the same to a C compiler as to this tool. Routines of every size are compiled
@@ -89,6 +113,9 @@ numbers that it uses. A change to the search has to be made in src/plain.tests t
   compiler, or one that isn't optimizing, may turn a minimum into a branch.
 - The search: that it takes the plain version's steps, that its winner sorts, that a seed repeats on
   any number of cores, that a larger budget never does worse, and how short and fast its results
-  are. If its winner ever failed the check, the program would panic and print no routine.
-- Reading routines, reading and printing hands, keeping `sort`'s lines in order, dealing, and a
-  trial's comparing and counting.
+  are. Also that the standard network sorts, and is as short as Batcher's.
+- That `sort` prints every piece once, in the order of the input, and prints none after a bad line.
+- That the answers are the same without AVX-512. test/processors.sh builds the program with it,
+  without it and with no vectors at all, and compares every command's output at every hand size. On
+  a machine that lacks AVX-512, the first two run the same code.
+- Reading routines, the messages and exit codes, dealing, and a trial's comparing and counting.
