@@ -75,4 +75,9 @@ if [ -w /dev/full ]; then
     echo 7 | "$PROGRAM" $command > /dev/full || code=$?
     test $code = 2
   done
+
+  # That goes for the hands before a bad one too, since an exit code of 1 says that they were printed.
+  code=0
+  printf '7\noops\n' | "$PROGRAM" sort 1.h > /dev/full 2> errors || code=$?
+  test "$code $(cat errors)" = '2 sortnet: "standard output": the disk is full'
 fi
