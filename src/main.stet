@@ -127,6 +127,11 @@ fn print_piece(piece: SortedPiece, edit hand_count: Int) {
       and lines.is_outcome(piece.sorted, bytes, piece.given, piece.hand_size)
   }
 
+  // A line is blamed only once the hands before it have been written, with none lost.
+  claim before bad_hand(_, _) {
+    piece.sorted.stopped and Stdout.write called and last Stdout.flush returned :done
+  }
+
   hand_count += piece.sorted.hands
   io.with_stdout(add => {
     add(piece.buffer[..piece.sorted.size])
