@@ -133,10 +133,8 @@ fn print_piece(piece: SortedPiece, edit hand_count: Int) {
   }
 
   hand_count += piece.sorted.hands
-  io.with_stdout(add => {
-    add(piece.buffer[..piece.sorted.size])
-    if piece.sorted.stopped { fail bad_hand(hand_count + 1, piece.hand_size) }
-  })
+  io.with_stdout(add => add(piece.buffer[..piece.sorted.size]))
+  if piece.sorted.stopped { fail bad_hand(hand_count + 1, piece.hand_size) }
 }
 
 fn bad_hand(line_number: Int, hand_size: HandSize) -> Rejected {
