@@ -65,6 +65,12 @@ test "sort skips a byte-order mark, but only at the start" with scenarios {
   })
 }
 
+test "an input with only a byte-order mark is empty" with scenarios {
+  with_tool(() => {
+    expect run_command("sort three.h", input: "\u{feff}") == CommandResult {}
+  })
+}
+
 test "sort keeps its lines in order, and counts them, across pieces" with scenarios {
   // The long line is larger than a piece.
   var input = "9{" ".repeat(300_000)}8 7\n", output = "7 8 9\n"
