@@ -71,6 +71,24 @@ test "an input with only a byte-order mark is empty" with scenarios {
   })
 }
 
+table Fragment | text: Str {
+  hand         | "3 2 1"
+  tile         | "7"
+  space        | " "
+  newline      | "\n"
+  crlf         | "\r\n"
+}
+
+test "a byte-order mark before any input changes nothing" (fragments: List<Fragment>)
+    with scenarios {
+  var input = ""
+  for fragment in fragments { input.add(fragment.text) }
+  with_tool(() => {
+    expect run_command("sort three.h", input: "\u{feff}{input}")
+      == run_command("sort three.h", input: input)
+  })
+}
+
 test "sort keeps its lines in order, and counts them, across pieces" with scenarios {
   // The long line is larger than a piece.
   var input = "9{" ".repeat(300_000)}8 7\n", output = "7 8 9\n"
