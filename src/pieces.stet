@@ -61,7 +61,8 @@ pub type Pieces {
 pub fn Pieces.new() -> Pieces { Pieces {} }
 
 // Returns the lines that have arrived, or none at the end of the input. The last line is given a
-// newline if it lacks one, and a byte-order mark before the first is turned into spaces.
+// newline if it lacks one, and a byte-order mark before the first is turned into spaces. A mark
+// with nothing after it isn't a line.
 pub fn Pieces.next(edit self) -> Piece? {
   // No byte is lost, repeated or moved, and no line is cut in two, wherever the reads end.
   claim if succeeds {
@@ -70,7 +71,7 @@ pub fn Pieces.next(edit self) -> Piece? {
       text = piece.buffer[..piece.size]
       text.last() == '\n' and text + @unfinished == tidied(pending, old @is_first, @has_ended)
     } else {
-      @has_ended and pending.is_empty()
+      @has_ended and (pending.is_empty() or (old @is_first and pending == byte_order_mark))
     }
   }
 
@@ -92,7 +93,7 @@ pub fn Pieces.next(edit self) -> Piece? {
     @arrived = proof_only(@arrived + buffer[size..size + count])
     if count == 0 {
       @has_ended = true
-      if size == 0 { return none }
+      if size == 0 or (@is_first and buffer[..size] == byte_order_mark) { return none }
       buffer[size] = '\n'
       size += 1
       break
