@@ -48,6 +48,9 @@ claim before io.write_stdout(bytes) {
     })
 }
 
+// Apart from help, nothing is printed before or after a command.
+claim never uses Stdout except [run, cli.read, cli.report]
+
 // A routine or a hand that's wrong.
 type Rejected { message: Text }
 
@@ -166,6 +169,18 @@ fn run(command: Command) {
   // `sort` prints only its pieces, and the other commands only by `write_stdout`.
   claim never uses Stdout except [io.write_stdout, print_piece]
   claim if command is :sort(_) { io.write_stdout never called } else { print_piece never called }
+
+  // Those print one answer, and succeed only if they have.
+  claim io.write_stdout.calls.size <= 1
+  claim if succeeds and command is not :sort(_) { io.write_stdout returned _ }
+
+  // A command that names a routine succeeds only if that routine has passed.
+  claim if succeeds {
+    match command {
+      :search(_, _) => true
+      :check(file) | :sort(file) | :trial(file, _) => load(file) returned _
+    }
+  }
 
   match command {
     :search(hand_size, options) => print_shortest(hand_size, options)
