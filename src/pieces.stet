@@ -75,6 +75,7 @@ pub fn Pieces.next(edit self) -> Piece? {
     }
   }
 
+  claim if succeeds { @arrived.size == bytes_read() }
   claim if succeeds and result is not none { not @is_first }
   claim if succeeds and @has_ended { old @has_ended or last read_into(_) returned 0 }
 
@@ -87,6 +88,7 @@ pub fn Pieces.next(edit self) -> Piece? {
   @unfinished.clear()
   loop {
     invariant size <= buffer.size and buffer[..size] == carried + @arrived
+    invariant @arrived.size == bytes_read()
 
     if size == buffer.size { buffer.grow_by(read_size, 0) }
     count = read_into(edit buffer[size..])
@@ -118,8 +120,14 @@ spec fn tidied(bytes: [u8], is_start: Bool, is_end: Bool) -> List<u8> {
   if is_start and ended.starts_with(byte_order_mark) { [' ', ' ', ' '] + ended[3..] } else { ended }
 }
 
+// How many bytes standard input has given to this call.
+spec fn bytes_read() -> Int {
+  Stdin.read_into.calls.sum(call => if call.result is some(:ok(count)) { count } else { 0 })
+}
+
 // Returns the number of bytes, which is 0 only at the end of the input.
 fn read_into(edit buffer: [u8]) -> Size {
+  claim if succeeds { result == bytes_read() }
   claim if succeeds {
     result <= buffer.size and (result > 0 or Stdin.read_into returned :closed)
   }
