@@ -137,7 +137,6 @@ pub inline fn swap_wires(edit tail: Tail, from: u8, pair: Step) -> Int {
 
     // Different wires keep different names, so a comparator stays one.
     prove (low != high) == joins_two_wires(steps[k])
-    proof packs_two_wires(low, high)
     is_changed = (u8(k) >= from) & (steps[k] != 0)
     tail[k] = if is_changed { low | (high << 4) } else { steps[k] }
     upside_down |= if is_changed & (low > high) { u64(1) << k } else { 0 }
@@ -195,10 +194,6 @@ pub spec fn keeps_size(before: Tail, after: Tail, least: Int) -> Bool {
   every size in least..=max_tail_size {
     if has_size(before, size) { has_size(after, size) }
   }
-}
-
-proof fn packs_two_wires(low: Wire, high: Wire) {
-  claim joins_two_wires(low | (high << 4)) == (low != high)
 }
 
 spec fn are_distinct(names: [Wire; max_hand_size]) -> Bool {

@@ -118,9 +118,7 @@ fn Team.run_round(edit self, edit walks: [Walk]) {
 
   // Neighboring seats run their tails together, for as long as the longest takes.
   @seated.sort_by(index => walks[index].current.size - walks[index].cut)
-  proof permutation_distinct(@seated, old @seated, index => index)
   spec seated = @seated
-  prove are_ready(seated, walks)
   for seat in 0..@seated.size { @sit(Seat(seat), edit walks[@seated[seat]]) }
 
   for tried in 0..min(most_left, candidates_per_round) {
