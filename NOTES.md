@@ -3,6 +3,16 @@
 ## Open questions
 - SPEC.md doesn't say what language the simulator is written in. Routines are written in C, which
   most languages can call.
+- Does "branch-free" have to hold in every build? A minimum is written with `?:`. GCC 12 makes no
+  branch of that in C on x86-64, but does in C++ at -O0 or -Og, or for a processor with no
+  conditional move. Bit masks would avoid those, at about the same speed once optimized. They're
+  harder to read, and routines that are already saved would have to be made again.
+- Does a routine have to fit into any simulator's source? It has no include guard, so including it
+  twice doesn't compile, and its `TILE_MIN` and `TILE_MAX` clash with a simulator's own. A guard and
+  longer names would mend that, and would also mean making saved routines again.
+- Should a routine's file, or a line of hands, have a largest size? Neither has, and each is read
+  whole. Naming 400 MB of hands as the routine takes 1.5 GB before it's refused, and an endless file
+  or line fills memory. A limit such as 1 MB would stop that, and refuse any real one above it.
 
 ## Rules that must always hold
 1. No routine is emitted until it has put every hand of zeros and ones in order.
@@ -23,7 +33,7 @@
   lines and the space around lines. Each step names the lower position first. A comment with a
   backslash, `??/` or a carriage return inside it is refused, since C could read it differently.
 - `sort` stops at the first line that isn't a whole hand, even a blank one, after printing the
-  hands before it.
+  hands before it. If those can't be written, it reports that instead.
 - In `sort`'s input, tiles are decimal numbers that may have zeros in front, with spaces, tabs,
   carriage returns or form feeds between them. A byte-order mark at the start is skipped, and the
   last line needs no newline.

@@ -19,7 +19,8 @@ and ones, and prints it as a branch-free C function. It doesn't claim that no ne
 
 The options shown are the defaults, and the budget is the number of candidates to try. On four
 cores, that search takes about 0.06 s and that trial 0.01 s. The exit code is 1 if a routine or a
-hand is wrong, and 2 for a wrong command line or a file that can't be read or written.
+hand is wrong, and 2 for a wrong command line or a file that can't be read or written. If the
+reader of its output leaves early, as with `| head`, `sort` ends quietly with 141.
 
 A tile is any byte. `trial` deals from a rummy set of 106, where a tile is 16 × color + rank, with
 colors 0 to 3 and ranks 1 to 13, and a joker is 64.
@@ -78,13 +79,14 @@ numbers that it uses. A change to the search has to be made in src/plain.tests t
 - A network that passes, run by this tool, orders every hand of bytes exactly as insertion sort
   does, and keeps every tile, including duplicates. That's proved of the code that runs 64 hands at
   once, and of the insertion sort that `trial` compares it with.
-- `check` reports success, and `sort` and `trial` run a routine, only once the network that was read
-  from its file has passed. Reading a routine's text is only tested.
+- `check`, `sort` and `trial` run a routine, or succeed, only once the network that was read from
+  its file has passed. Reading a routine's text, and the exit code for a failure, are only tested.
 
 **`search`**
 - Whatever it prints reads back as a network that has passed the check, is for the hand size on the
   command line, and is no longer than the standard one. Reading back and passing hold because
-  they're checked on every call (see below). That it does print a routine is only tested.
+  they're checked on every call (see below). If it succeeds, it has printed exactly one routine.
+  That it does succeed is only tested.
 - A candidate's tail never has more than 48 comparators, even once it's mended, and an insertion
   never pushes one off the end of the 64 places that hold it.
 - The formula that divides the walks into shares for the cores leaves none out and takes none twice.
@@ -97,6 +99,7 @@ numbers that it uses. A change to the search has to be made in src/plain.tests t
   hand, it prints one line with just that line's tiles, in order. That covers the fast reader, the
   slow one and the printer, from the bytes that were read to the bytes that are written.
 - A piece is cut short only at a line that isn't a hand, and printing it then ends in a failure.
+  That line is reported only once the hands before it have been written.
 - The sorted lines overwrite the piece, and never overtake what's still to be read. Sorting a piece
   always ends, and never panics.
 
@@ -110,7 +113,7 @@ are also checked as they run, such as those in the search.
 ## What's only tested
 - That the text means the same to a C compiler as to this tool. Routines of every size are compiled
   and compared with insertion sort, and their machine code is searched for branches. Another
-  compiler, or one that isn't optimizing, may turn a minimum into a branch.
+  compiler, or one that isn't optimizing, may turn a minimum into a branch, as g++ does at -O0.
 - The search: that it takes the plain version's steps, that its winner sorts, that a seed repeats on
   any number of cores, that a larger budget never does worse, and how short and fast its results
   are. Also that the standard network sorts, and is as short as Batcher's.
