@@ -2,12 +2,15 @@
 # Includes routines in a simulator's source, which has to compile without a warning, and sort.
 set -eu
 
-if ! command -v cc > /dev/null; then
-  echo "there's no C compiler" > "$SKIP_FILE"
+if ! command -v cc > /dev/null || ! command -v c++ > /dev/null; then
+  echo "it needs compilers for C and C++" > "$SKIP_FILE"
   exit 0
 fi
 
-"$PROGRAM" search 3 > 3.h
+for size in $(seq 1 16); do
+  "$PROGRAM" search "$size" --budget 1000 > "$size.h" 2> /dev/null
+  echo "#include \"$size.h\""
+done > all.c
 
 # This simulator includes a routine twice, and has constants of its own for the range of a tile.
 cat > twice.c <<'END'
@@ -25,3 +28,50 @@ END
 
 cc -std=c99 -Wall -Wextra -pedantic -Werror twice.c -o twice
 ./twice
+
+# This one takes every word of the routines as a type and a variable of its own, apart from C's
+# keywords and the names that are set aside for routines.
+{
+  cat all.c
+  grep -hv '^//' ./*.h | grep -oE '[A-Za-z_][A-Za-z_0-9]*' | sort -u \
+    | grep -vxE 'static|inline|void|unsigned|char|(SORTNET_|sort_hand_).*' \
+    | sed 's/.*/struct & { int own; } &;/'
+} > names.c
+
+# Prints a simulator that includes routines drawn at random, and sorts a hand with each of them.
+draw_simulator() {
+  awk -v count="$1" 'BEGIN {
+    srand(count)
+    for (n = 0; n < count; n++) printf "#include \"%d.h\"\n", sizes[n] = 1 + int(rand() * 16)
+    print "static int sorts(void (*sort)(unsigned char *), int size) {"
+    print "  unsigned char hand[16];"
+    print "  for (int i = 0; i < size; i++) hand[i] = size - 1 - i;"
+    print "  sort(hand);"
+    print "  for (int i = 0; i < size; i++) if (hand[i] != i) return 0;"
+    print "  return 1;"
+    print "}"
+    print "int main(void) {"
+    for (n = 0; n < count; n++) printf "  if (!sorts(sort_hand_%d, %d)) return 1;\n", sizes[n], sizes[n]
+    print "}"
+  }'
+}
+
+: > empty.c
+for compiler in 'cc -std=c99' 'c++ -x c++'; do
+  # The routine for one tile has no steps, so it doesn't use its parameter.
+  compile="$compiler -Wall -Wextra -Wno-unused-parameter -pedantic -Werror"
+
+  # The routines define and undefine no macros but their own.
+  for file in empty all; do
+    $compile -E -dD $file.c > expanded
+    grep -E '^#(define|undef) ' expanded | grep -vE '^#[a-z]+ (SORTNET_|sort_hand_)' | sort -u > $file.macros
+  done
+  diff empty.macros all.macros
+  $compile -fsyntax-only names.c
+
+  for count in 1 2 3 5 8 13 21 34 55 144; do
+    draw_simulator $count > drawn.c
+    $compile drawn.c -o drawn
+    ./drawn
+  done
+done
