@@ -29,9 +29,13 @@
 - A budget of 0 gives the standard network. A candidate counts against the budget whether it's kept
   or dropped, and the whole budget is spent even where nothing shorter exists.
 - Shorter means fewer comparators. The number of layers isn't considered.
-- A routine that's read back may differ from a printed one only in its steps, `//` comments, blank
-  lines and the space around lines. Each step names the lower position first. A comment with a
-  backslash, `??/` or a carriage return inside it is refused, since C could read it differently.
+- A routine that's read back may differ from its form only in its steps, `//` comments on lines of
+  their own, blank lines and the space around lines. Each step names the lower position first. A
+  comment with a backslash, `??/` or a carriage return inside it is refused, since C could read it
+  differently.
+- A routine is refused, at the first line that doesn't fit, if it mixes the two forms, if its guard's
+  two lines and its function don't have the same size, if its guard has no `#endif`, or if code
+  follows that. A line that's missing at the end has the number after the file's last line.
 - `sort` stops at the first line that isn't a whole hand, even a blank one, after printing the
   hands before it. If those can't be written, it reports that instead.
 - In `sort`'s input, tiles are decimal numbers that may have zeros in front, with spaces, tabs,

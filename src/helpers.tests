@@ -2,6 +2,36 @@
 import random { Rng }
 import ./network { Comparator, HandSize, Network, Tile, Wire }
 
+// The standard network for three tiles, in each form of routine.
+pub const guarded_three = """
+  // Three tiles.
+  #ifndef SORTNET_HAND_3
+  #define SORTNET_HAND_3
+  #define SORTNET_MIN(a, b) ((a) < (b) ? (a) : (b))
+  #define SORTNET_MAX(a, b) ((a) > (b) ? (a) : (b))
+
+  static inline void sort_hand_3(unsigned char *h) \{
+    \{ unsigned char t = SORTNET_MIN(h[0], h[1]); h[1] = SORTNET_MAX(h[0], h[1]); h[0] = t; }
+    \{ unsigned char t = SORTNET_MIN(h[0], h[2]); h[2] = SORTNET_MAX(h[0], h[2]); h[0] = t; }
+    \{ unsigned char t = SORTNET_MIN(h[1], h[2]); h[2] = SORTNET_MAX(h[1], h[2]); h[1] = t; }
+  }
+  #endif
+
+  """
+
+pub const unguarded_three = """
+  // Three tiles.
+  #define TILE_MIN(a, b) ((a) < (b) ? (a) : (b))
+  #define TILE_MAX(a, b) ((a) > (b) ? (a) : (b))
+
+  static inline void sort_hand_3(unsigned char *h) \{
+    \{ unsigned char t = TILE_MIN(h[0], h[1]); h[1] = TILE_MAX(h[0], h[1]); h[0] = t; }
+    \{ unsigned char t = TILE_MIN(h[0], h[2]); h[2] = TILE_MAX(h[0], h[2]); h[0] = t; }
+    \{ unsigned char t = TILE_MIN(h[1], h[2]); h[2] = TILE_MAX(h[1], h[2]); h[1] = t; }
+  }
+
+  """
+
 // Builds a network from any pairs of numbers, by folding them onto the hand's wires.
 pub fn network_of(hand_size: HandSize, pairs: [(u8, u8)]) -> Network {
   var comparators = List<Comparator>()

@@ -1,5 +1,6 @@
 // These tests run the real main on a simulated machine.
 import server/scenarios { CommandResult, run_command, write_file }
+import ./helpers { guarded_three, unguarded_three }
 
 fn standard_routine(hand_size: network.HandSize) -> Text {
   routine.emit(zero_one.verify(standard.pairwise(hand_size)), "The standard network.")
@@ -32,10 +33,41 @@ test "a routine that's wrong, malformed or missing is never used" with scenarios
   with_tool(() => {
     write_file("notes", "// Hello.\nhello\n")
     expect run_command("{command} wrong.h") == rejected("wrong.h: it doesn't sort the hand 1 0 0")
-    expect run_command("{command} notes")
-      == rejected("notes: line 2: expected the definition of TILE_MIN")
+    expect run_command("{command} notes") == rejected(
+      "notes: line 2: expected the definition of TILE_MIN, or #ifndef SORTNET_HAND_N, with N from 1 to 16"
+    )
     expect run_command("{command} x")
       == CommandResult { exit_code: 2, stderr: "sortnet: \"x\": no such file or folder\n" }
+  })
+}
+
+test "a routine gives the same answers in either form" with scenarios {
+  commented = guarded_three.replace("#endif\n", "\n// the end\n  #endif\n// really\n")
+  text = each(guarded_three, unguarded_three, commented)
+  with_tool(() => {
+    write_file("saved.h", text)
+    expect run_command("check saved.h")
+      == CommandResult { stdout: "3 tiles, 3 comparators: sorts all 8 hands of zeros and ones\n" }
+    expect run_command("sort saved.h", input: "64 9 9\n255 0 7\n")
+      == CommandResult { stdout: "9 9 64\n0 7 255\n" }
+    expect run_command("trial saved.h --hands 100") == run_command("trial three.h --hands 100")
+  })
+}
+
+test "a routine with a wrong guard, or in a mixture of forms, is never used" with scenarios {
+  command = each("check", "sort", "trial")
+  with_tool(() => {
+    write_file("guard.h", guarded_three.replace("HAND_3", "HAND_4"))
+    write_file("open.h", guarded_three.replace("#endif\n", ""))
+    write_file("more.h", guarded_three + "int x;\n")
+    write_file("mixed.h", guarded_three.replace("SORTNET_MAX", "TILE_MAX"))
+    expect run_command("{command} guard.h")
+      == rejected("guard.h: line 7: expected the function sort_hand_4, to match the guard")
+    expect run_command("{command} open.h") == rejected("open.h: line 12: expected #endif")
+    expect run_command("{command} more.h")
+      == rejected("more.h: line 13: expected nothing after #endif")
+    expect run_command("{command} mixed.h", input: "3 2 1\n")
+      == rejected("mixed.h: line 5: expected the definition of SORTNET_MAX")
   })
 }
 

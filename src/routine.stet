@@ -7,22 +7,46 @@ must only panic explicitly
 import ./network { Comparator, HandSize, Network, Wire }
 import ./zero_one { Verified }
 
-const min_macro = `#define TILE_MIN(a, b) ((a) < (b) ? (a) : (b))`
-const max_macro = `#define TILE_MAX(a, b) ((a) > (b) ? (a) : (b))`
+// A file is wholly in one form, with that form's prefix on its macros. A guarded routine also has
+// an include guard around it.
+pub table Form | prefix: Str {
+  guarded      | "SORTNET"
+  unguarded    | "TILE"
+}
 
-pub table Expected | description: Str {
-  min_macro        | "the definition of TILE_MIN"
-  max_macro        | "the definition of TILE_MAX"
-  signature        | "the start of a function sort_hand_N, with N from 1 to 16"
-  step             | "a minimum and maximum of two tiles in the hand, or the closing brace"
-  end              | "nothing after the closing brace"
+pub type Expected =
+  | start
+  | guard_definition(HandSize)
+  | min_macro(Form)
+  | max_macro(Form)
+  | signature
+  | size_of_guard(HandSize)
+  | step(Form)
+  | guard_end
+  | end(Form)
+
+fn Expected.description(self) -> Text {
+  match self {
+    :start => "the definition of TILE_MIN, or #ifndef SORTNET_HAND_N, with N from 1 to 16"
+    :guard_definition(hand_size) => guard_definition(hand_size)
+    :min_macro(form) => "the definition of {form.prefix}_MIN"
+    :max_macro(form) => "the definition of {form.prefix}_MAX"
+    :signature => "the start of a function sort_hand_N, with N from 1 to 16"
+    :size_of_guard(hand_size) => "the function sort_hand_{hand_size}, to match the guard"
+    :step(:guarded) =>
+      "a SORTNET_MIN and SORTNET_MAX of two tiles in the hand, or the closing brace"
+    :step(:unguarded) => "a minimum and maximum of two tiles in the hand, or the closing brace"
+    :guard_end => guard_end
+    :end(:guarded) => "nothing after {guard_end}"
+    :end(:unguarded) => "nothing after the closing brace"
+  }
 }
 
 // At the end of a file that's cut short, line_number is one past the last line.
 pub data Malformed { line_number: Int, expected: Expected }
 
 Malformed is Shown {
-  fn text(self) -> Text { "line {@line_number}: expected {@expected.description}" }
+  fn text(self) -> Text { "line {@line_number}: expected {@expected.description()}" }
 }
 
 // Returns the routine for a network. The remark is one line, which goes in a comment at the top.
@@ -36,36 +60,65 @@ pub fn emit(verified: Verified, remark: Str) -> Text {
 }
 
 fn write(network: Network, remark: Str) -> Text {
-  var text = "// {remark}\n{min_macro}\n{max_macro}\n\n{signature_line(network.hand_size)}\n"
-  for comparator in network.comparators { text.add("  {step_line(comparator)}\n") }
+  var text = "// {remark}\n{min_macro(:unguarded)}\n{max_macro(:unguarded)}\n\n"
+  text.add("{signature_line(network.hand_size)}\n")
+  for comparator in network.comparators { text.add("  {step_line(:unguarded, comparator)}\n") }
   text + "}\n"
 }
+
+fn guard_start(hand_size: HandSize) -> Text { "#ifndef SORTNET_HAND_{hand_size}" }
+fn guard_definition(hand_size: HandSize) -> Text { "#define SORTNET_HAND_{hand_size}" }
+const guard_end = "#endif"
+
+fn min_macro(form: Form) -> Text { "#define {form.prefix}_MIN(a, b) ((a) < (b) ? (a) : (b))" }
+fn max_macro(form: Form) -> Text { "#define {form.prefix}_MAX(a, b) ((a) > (b) ? (a) : (b))" }
 
 fn signature_line(hand_size: HandSize) -> Text {
   "static inline void sort_hand_{hand_size}(unsigned char *h) \{"
 }
 
-fn step_line(comparator: Comparator) -> Text {
+fn step_line(form: Form, comparator: Comparator) -> Text {
   (low, high) = ("h[{comparator.low}]", "h[{comparator.high}]")
-  "\{ unsigned char t = TILE_MIN({low}, {high}); {high} = TILE_MAX({low}, {high}); {low} = t; }"
+  (smaller, larger) = ("{form.prefix}_MIN({low}, {high})", "{form.prefix}_MAX({low}, {high})")
+  "\{ unsigned char t = {smaller}; {high} = {larger}; {low} = t; }"
 }
 
 // Returns the network that a routine runs, whether or not it sorts.
 pub fn read(text: Str) -> Network {
   var lines = Lines { all: text.lines() }
-  if lines.next() != min_macro { fail lines.malformed(:min_macro) }
-  if lines.next() != max_macro { fail lines.malformed(:max_macro) }
+  guard_size = read_opening(edit lines)
+  form: Form = if guard_size is none { :unguarded } else { :guarded }
+  if lines.next() != max_macro(form) { fail lines.malformed(:max_macro(form)) }
   hand_size = read_signature(lines.next()) else fail lines.malformed(:signature)
+  if guard_size is some(size) and size != hand_size { fail lines.malformed(:size_of_guard(size)) }
 
   var comparators = List<Comparator>()
   loop {
     line = lines.next()
     if line == "}" { break }
-    comparators.push(read_step(line, hand_size) else fail lines.malformed(:step))
+    comparators.push(read_step(line, form, hand_size) else fail lines.malformed(:step(form)))
   }
 
-  if lines.next() is not none { fail lines.malformed(:end) }
+  if form is :guarded and lines.next() != guard_end { fail lines.malformed(:guard_end) }
+  if lines.next() is not none { fail lines.malformed(:end(form)) }
   Network { hand_size, comparators }
+}
+
+// Reads as far as the definition of the minimum. Returns the size in the guard, if there is one.
+fn read_opening(edit lines: Lines) -> HandSize? {
+  first = lines.next()
+  if first == min_macro(:unguarded) { return none }
+
+  size = read_guard_start(first) else fail lines.malformed(:start)
+  if lines.next() != guard_definition(size) { fail lines.malformed(:guard_definition(size)) }
+  if lines.next() != min_macro(:guarded) { fail lines.malformed(:min_macro(:guarded)) }
+  size
+}
+
+fn read_guard_start(line: Str?) -> HandSize? {
+  digits = try (try line).cut_last('_').1
+  hand_size = try HandSize.of(try digits.to_int())
+  if line == guard_start(hand_size) { hand_size } else { none }
 }
 
 fn read_signature(line: Str?) -> HandSize? {
@@ -73,7 +126,7 @@ fn read_signature(line: Str?) -> HandSize? {
   if line == signature_line(hand_size) { hand_size } else { none }
 }
 
-fn read_step(line: Str?, hand_size: HandSize) -> Comparator? {
+fn read_step(line: Str?, form: Form, hand_size: HandSize) -> Comparator? {
   claim if result is some(comparator) { comparator.high < hand_size }
 
   (first, rest) = (try line).cut(',')
@@ -81,7 +134,7 @@ fn read_step(line: Str?, hand_size: HandSize) -> Comparator? {
   high = try Wire.of(try number_between(try rest, '[', ']'))
   if low >= high or high >= hand_size { return none }
   comparator = Comparator { low, high }
-  if line == step_line(comparator) { comparator } else { none }
+  if line == step_line(form, comparator) { comparator } else { none }
 }
 
 // Returns the number just before the first `close`, and after the nearest `open`.
