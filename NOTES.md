@@ -7,9 +7,9 @@
   branch of that in C on x86-64, but does in C++ at -O0 or -Og, or for a processor with no
   conditional move. Bit masks would avoid those, at about the same speed once optimized. They're
   harder to read, and routines that are already saved would have to be made again.
-- Does a routine have to fit into any simulator's source? It has no include guard, so including it
-  twice doesn't compile, and its `TILE_MIN` and `TILE_MAX` clash with a simulator's own. A guard and
-  longer names would mend that, and would also mean making saved routines again.
+- Should the routine for one tile be free of warnings under `-Wextra` too? It has no steps, so GCC
+  warns there that `h` is unused. A line `(void)h;` would quiet that, but the form that was asked for
+  has no such line, so it isn't printed.
 - Should a routine's file, or a line of hands, have a largest size? Neither has, and each is read
   whole. Naming 400 MB of hands as the routine takes 1.5 GB before it's refused, and an endless file
   or line fills memory. A limit such as 1 MB would stop that, and refuse any real one above it.
@@ -23,6 +23,11 @@
 6. I get a routine for the size that I asked for. It's never longer than the standard network, or
    longer for a larger budget.
 7. Tens of thousands of candidates and a million hands take seconds.
+8. I can include newly printed routines of any sizes, in any order and any number of times, from C
+   or C++. They define no name outside a function but those that begin with `SORTNET_` or
+   `sort_hand_`.
+9. A routine that I saved in the unguarded form keeps giving the same answers.
+10. Any file that `check` passes, in either form, sorts every hand when it's compiled.
 
 ## Other rules
 - A hand size of 0 is refused. A size of 1 gives a function with no steps.

@@ -29,17 +29,25 @@ A routine is a header for a simulator to include. It sorts the hand in place, sm
 
     $ tmp/sortnet search 3
     // 3 tiles, 3 comparators: the shortest found with seed 1 and budget 1000000.
-    #define TILE_MIN(a, b) ((a) < (b) ? (a) : (b))
-    #define TILE_MAX(a, b) ((a) > (b) ? (a) : (b))
+    #ifndef SORTNET_HAND_3
+    #define SORTNET_HAND_3
+    #define SORTNET_MIN(a, b) ((a) < (b) ? (a) : (b))
+    #define SORTNET_MAX(a, b) ((a) > (b) ? (a) : (b))
 
     static inline void sort_hand_3(unsigned char *h) {
-      { unsigned char t = TILE_MIN(h[0], h[1]); h[1] = TILE_MAX(h[0], h[1]); h[0] = t; }
-      { unsigned char t = TILE_MIN(h[0], h[2]); h[2] = TILE_MAX(h[0], h[2]); h[0] = t; }
-      { unsigned char t = TILE_MIN(h[1], h[2]); h[2] = TILE_MAX(h[1], h[2]); h[1] = t; }
+      { unsigned char t = SORTNET_MIN(h[0], h[1]); h[1] = SORTNET_MAX(h[0], h[1]); h[0] = t; }
+      { unsigned char t = SORTNET_MIN(h[0], h[2]); h[2] = SORTNET_MAX(h[0], h[2]); h[0] = t; }
+      { unsigned char t = SORTNET_MIN(h[1], h[2]); h[2] = SORTNET_MAX(h[1], h[2]); h[1] = t; }
     }
+    #endif
     3 tiles, 3 comparators: the shortest found with seed 1 and budget 1000000
 
-The last line goes to standard error.
+The last line goes to standard error. Routines of any sizes can be included from C or C++, in any
+order and any number of times. Of two for the same size, the first is used. Outside its function, a
+routine defines only names that begin with `SORTNET_` or `sort_hand_`.
+
+`check`, `sort` and `trial` also read saved routines in the unguarded form, which has no include
+guard and calls its macros `TILE_MIN` and `TILE_MAX`. A file has to be wholly in one form.
 
 ## The search
 It starts from the standard pairwise network. A candidate keeps the head of the current network and
@@ -114,6 +122,8 @@ are also checked as they run, such as those in the search.
 - That the text means the same to a C compiler as to this tool. Routines of every size are compiled
   and compared with insertion sort, and their machine code is searched for branches. Another
   compiler, or one that isn't optimizing, may turn a minimum into a branch, as g++ does at -O0.
+- That routines fit into a simulator. test/included.sh includes random mixes of them from C and C++,
+  and looks at the names that they define.
 - The search: that it takes the plain version's steps, that its winner sorts, that a seed repeats on
   any number of cores, that a larger budget never does worse, and how short and fast its results
   are. Also that the standard network sorts, and is as short as Batcher's.

@@ -137,6 +137,31 @@ test "sort keeps its lines in order, and counts them, across pieces" with scenar
   })
 }
 
+test "search prints a routine with a guard, and names of its own" with scenarios {
+  two = """
+    // 2 tiles, 1 comparator: the shortest found with seed 1 and budget 0.
+    #ifndef SORTNET_HAND_2
+    #define SORTNET_HAND_2
+    #define SORTNET_MIN(a, b) ((a) < (b) ? (a) : (b))
+    #define SORTNET_MAX(a, b) ((a) > (b) ? (a) : (b))
+
+    static inline void sort_hand_2(unsigned char *h) \{
+      \{ unsigned char t = SORTNET_MIN(h[0], h[1]); h[1] = SORTNET_MAX(h[0], h[1]); h[0] = t; }
+    }
+    #endif
+
+    """
+
+  summary = "3 tiles, 3 comparators: the shortest found with seed 1 and budget 0"
+  with_tool(() => {
+    expect run_command("search 2 --budget 0").stdout == two
+    expect run_command("search 3 --budget 0") == CommandResult {
+      stdout: guarded_three.replace("Three tiles", summary),
+      stderr: "{summary}\n",
+    }
+  })
+}
+
 test "search prints a routine that check accepts and sort can run" with scenarios {
   with_tool(() => {
     found = run_command("search 9 --budget 5000 --seed 3")

@@ -1,14 +1,14 @@
 // Writes a network as a C function, and reads such a function back.
 //
-// The reader accepts only the lines that the writer could have made, apart from comments, blank
-// lines and indentation. So a file means the same to it as to a C compiler.
+// The reader accepts only the exact lines of a routine's form, apart from comments, blank lines and
+// indentation. So a file means the same to it as to a C compiler.
 must only panic explicitly
 
 import ./network { Comparator, HandSize, Network, Wire }
 import ./zero_one { Verified }
 
-// A file is wholly in one form, with that form's prefix on its macros. A guarded routine also has
-// an include guard around it.
+// A file is wholly in one form, with that form's prefix on its macros. The writer always uses an
+// include guard, but people have saved routines without one, and those have to keep working.
 pub table Form | prefix: Str {
   guarded      | "SORTNET"
   unguarded    | "TILE"
@@ -60,10 +60,11 @@ pub fn emit(verified: Verified, remark: Str) -> Text {
 }
 
 fn write(network: Network, remark: Str) -> Text {
-  var text = "// {remark}\n{min_macro(:unguarded)}\n{max_macro(:unguarded)}\n\n"
-  text.add("{signature_line(network.hand_size)}\n")
-  for comparator in network.comparators { text.add("  {step_line(:unguarded, comparator)}\n") }
-  text + "}\n"
+  hand_size = network.hand_size
+  var text = "// {remark}\n{guard_start(hand_size)}\n{guard_definition(hand_size)}\n"
+  text.add("{min_macro(:guarded)}\n{max_macro(:guarded)}\n\n{signature_line(hand_size)}\n")
+  for comparator in network.comparators { text.add("  {step_line(:guarded, comparator)}\n") }
+  text + "}\n{guard_end}\n"
 }
 
 fn guard_start(hand_size: HandSize) -> Text { "#ifndef SORTNET_HAND_{hand_size}" }

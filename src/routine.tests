@@ -9,6 +9,12 @@ fn three_tiles_in(form: Form) -> (Text, Int) {
   }
 }
 
+// Returns what an unguarded routine has in place of a guarded one's line, with its newline.
+fn as_unguarded(line: Str) -> Text {
+  is_guard = line.contains("SORTNET_HAND") or line == "#endif"
+  if is_guard { "" } else { "{line.replace("SORTNET", "TILE")}\n" }
+}
+
 fn expect_refused(text: Str, line_number: Int, expected: Expected) {
   _ = read(text) catch e {
     expect e == Malformed { line_number, expected }
@@ -19,12 +25,14 @@ fn expect_refused(text: Str, line_number: Int, expected: Expected) {
 }
 
 test "a routine is a straight run of minimums and maximums" {
-  expect emit(zero_one.verify(standard.pairwise(3)), "Three tiles.") == unguarded_three
+  expect emit(zero_one.verify(standard.pairwise(3)), "Three tiles.") == guarded_three
 }
 
 test "any network reads back as it was written" (hand_size: HandSize, pairs: List<(u8, u8)>) {
   network = network_of(hand_size, pairs)
-  expect read(write(network, "A remark.")) == network
+  text = write(network, "A remark.")
+  expect read(text) == network
+  expect read(text.lines().map(as_unguarded).join("")) == network
 }
 
 test "comments, indentation and line endings don't matter" {
@@ -101,8 +109,7 @@ test "a guard ends after the function, and no code follows it" {
 test "every mixture of the two forms' lines is refused" {
   var text = ""
   for line in guarded_three.lines() {
-    is_guard = line.contains("SORTNET_HAND") or line == "#endif"
-    other = if is_guard { "" } else { "{line.replace("SORTNET", "TILE")}\n" }
+    other = as_unguarded(line)
     text.add(if other == "{line}\n" or each(false, true) { other } else { "{line}\n" })
   }
 

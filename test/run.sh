@@ -2,6 +2,11 @@
 # Runs the built program, $PROGRAM, at its real size. It starts in an empty folder.
 set -eu
 
+# Turns a printed routine into the unguarded form.
+unguarded() {
+  sed '/SORTNET_HAND/d; /^#endif/d; s/SORTNET_/TILE_/g'
+}
+
 # The default search matches the shortest networks known, and each routine sorts a million hands.
 size=0
 for known in 0 1 3 5 9 12 16 19 25 29 35 39 45 51 56 60; do
@@ -11,11 +16,15 @@ for known in 0 1 3 5 9 12 16 19 25 29 35 39 45 51 56 60; do
   "$PROGRAM" check $size.h
   timeout 20 "$PROGRAM" trial $size.h > report
   grep -F 'matches insertion sort on every hand (1,000,000 dealt' report
+
+  unguarded < $size.h > saved.h
+  test "$("$PROGRAM" check saved.h)" = "$("$PROGRAM" check $size.h)"
 done
 
 # A seed gives the same routine on every run, on every machine, and on any number of cores.
 "$PROGRAM" search 16 | cmp - 16.h
-test "$(cksum < 16.h)" = "4229451120 5452"
+test "$(cksum < 3.h)" = "4294412144 558"
+test "$(unguarded < 16.h | cksum)" = "4229451120 5452"
 if command -v taskset > /dev/null; then
   core=$(taskset -cp $$ | sed 's/.*: //; s/[-,].*//')
   taskset -c "$core" "$PROGRAM" search 16 | cmp - 16.h
@@ -24,7 +33,9 @@ fi
 # These answers are the plain versions', on enough walks to take turns in a team, and enough hands to
 # meet draws that are in doubt.
 for cores in 1 3; do
-  test "$(STET_CORES=$cores "$PROGRAM" search 14 --budget 2034567 --seed 9 | cksum)" = "1227647456 4639"
+  STET_CORES=$cores "$PROGRAM" search 14 --budget 2034567 --seed 9 > found.h
+  "$PROGRAM" check found.h
+  test "$(unguarded < found.h | cksum)" = "1227647456 4639"
 done
 "$PROGRAM" trial 14.h --hands 50000000 | grep -F '(50,000,000 dealt, 31,373,443 with duplicates)'
 
