@@ -122,6 +122,8 @@ are also checked as they run, such as those in the search.
 - That the text means the same to a C compiler as to this tool. Routines of every size are compiled
   and compared with insertion sort, and their machine code is searched for branches. Another
   compiler, or one that isn't optimizing, may turn a minimum into a branch, as g++ does at -O0.
+- That an edited routine that `check` passes still sorts when it's compiled. test/edited.sh tries
+  about a thousand edits, in both forms.
 - That routines fit into a simulator. test/included.sh includes random mixes of them from C and C++,
   and looks at the names that they define.
 - The search: that it takes the plain version's steps, that its winner sorts, that a seed repeats on

@@ -1,0 +1,58 @@
+#!/bin/sh
+# Edits each line of a routine, in both forms, in ways that C might read differently from this tool.
+# Whatever `check` still passes has to compile, and sort.
+set -eu
+
+if ! command -v cc > /dev/null; then
+  echo "there's no C compiler" > "$SKIP_FILE"
+  exit 0
+fi
+
+cat > zero_one.c <<'END'
+#include "edited.h"
+
+int main(void) {
+  for (int n = 0; n < 8; n++) {
+    unsigned char hand[3] = {n & 1, n >> 1 & 1, n >> 2};
+    int ones = hand[0] + hand[1] + hand[2];
+    sort_hand_3(hand);
+    for (int i = 0; i < 3; i++) if (hand[i] != (i >= 3 - ones)) return 1;
+  }
+  return 0;
+}
+END
+
+# Has awk take an action at one line of the routine, and tries the result.
+try_edit() {
+  TEXT=${2-} awk "BEGIN { text = ENVIRON[\"TEXT\"] } NR == $line { $1; next } 1" $form.h > edited.h
+  code=0
+  "$PROGRAM" check edited.h > /dev/null 2>&1 || code=$?
+  if [ $code = 1 ]; then return; fi
+
+  if [ $code != 0 ] || ! cc -std=c99 zero_one.c -o zero_one || ! ./zero_one; then
+    echo "check exits with $code for:"
+    cat -v edited.h
+    exit 1
+  fi
+  passed=$((passed + 1))
+}
+
+"$PROGRAM" search 3 --budget 0 > guarded.h
+sed '/SORTNET_HAND/d; /^#endif/d; s/SORTNET_/TILE_/g' guarded.h > unguarded.h
+
+for form in guarded unguarded; do
+  for line in $(seq 1 "$(wc -l < $form.h)"); do
+    passed=0
+    try_edit ''
+    try_edit 'print; print'
+    try_edit 'getline following; print following; print'
+    for escaped in '//' '// \\' '// \\ ' '// ??/' '// /*' '// \r#if 0' '/*' '\r' '\f' '\v' \
+        '\0357\0273\0277' '#endif' '#define SORTNET_HAND_3' 'return;'; do
+      text=$(printf '%b' "$escaped")
+      try_edit 'print text; print' "$text"
+      try_edit 'print text $0' "$text"
+      try_edit 'print $0 text' "$text"
+    done
+    test $passed -gt 0
+  done
+done
