@@ -71,6 +71,33 @@ test "a routine with a wrong guard, or in a mixture of forms, is never used" wit
   })
 }
 
+const too_large = "too large: a routine's file may have at most 1,048,576 bytes"
+
+test "a routine may fill the limit, but not pass it by a byte" with scenarios {
+  command = each("check", "sort", "trial --hands 100")
+  text = each(guarded_three, unguarded_three)
+  full = "{text}{"/".repeat(1_048_576 - text.size)}"
+  with_tool(() => {
+    write_file("full.h", full)
+    write_file("over.h", "{full}\n")
+    answer = run_command("{command} full.h", input: "3 2 1\n")
+    expect answer.exit_code == 0 and answer == run_command("{command} three.h", input: "3 2 1\n")
+    expect run_command("{command} over.h", input: "3 2 1\n") == rejected("over.h: {too_large}")
+  })
+}
+
+test "a file that's too large is refused as that, even if it isn't text" with scenarios {
+  command = each("check", "sort", "trial")
+  with_tool(() => {
+    write_file("hands", "3 2 1\n".repeat(200_000))
+    write_file("large", List.filled(1_048_577, u8(255)))
+    write_file("small", List.filled(9, u8(255)))
+    expect run_command("{command} hands") == rejected("hands: {too_large}")
+    expect run_command("{command} large") == rejected("large: {too_large}")
+    expect run_command("{command} small").exit_code == 2
+  })
+}
+
 test "sort orders each line, and keeps duplicates" with scenarios {
   with_tool(() => {
     expect run_command("sort three.h", input: "9 200 4\r\n7 0 7")
