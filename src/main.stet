@@ -51,6 +51,10 @@ claim before io.write_stdout(bytes) {
 // Apart from help, nothing is printed before or after a command.
 claim never uses Stdout except [run, cli.read, cli.report]
 
+// Naming the wrong file can't fill memory, since every read of a file is given the owner's limit.
+claim never uses files except [io.read_text]
+claim before io.read_text(_, max_bytes) { max_bytes == 1_048_576 }
+
 // A routine or a hand that's wrong.
 type Rejected { message: Text }
 
