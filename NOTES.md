@@ -10,9 +10,6 @@
 - Should the routine for one tile be free of warnings under `-Wextra` too? It has no steps, so GCC
   warns there that `h` is unused. A line `(void)h;` would quiet that, but the form that was asked for
   has no such line, so it isn't printed.
-- Should a routine's file, or a line of hands, have a largest size? Neither has, and each is read
-  whole. Naming 400 MB of hands as the routine takes 1.5 GB before it's refused, and an endless file
-  or line fills memory. A limit such as 1 MB would stop that, and refuse any real one above it.
 
 ## Rules that must always hold
 1. No routine is emitted until it has put every hand of zeros and ones in order.
@@ -26,7 +23,8 @@
 8. I can include newly printed routines of any sizes, in any order and any number of times, from C
    or C++. They define no name outside a function but those that begin with `SORTNET_` or
    `sort_hand_`.
-9. A routine that I saved in the unguarded form keeps giving the same answers.
+9. A routine that I saved in the unguarded form keeps giving the same answers, if its file is within
+   the size limit.
 10. Any file that `check` passes, in either form, sorts every hand when it's compiled.
 
 ## Other rules
@@ -41,6 +39,8 @@
 - A routine is refused, at the first line that doesn't fit, if it mixes the two forms, if its guard's
   two lines and its function don't have the same size, if its guard has no `#endif`, or if code
   follows that. A line that's missing at the end has the number after the file's last line.
+- A routine's file that's too large is refused as that, whatever else is wrong with it. One within
+  the limit that isn't UTF-8 counts as a file that can't be read, with exit code 2.
 - `sort` stops at the first line that isn't a whole hand, even a blank one, after printing the
   hands before it. If those can't be written, it reports that instead.
 - In `sort`'s input, tiles are decimal numbers that may have zeros in front, with spaces, tabs,

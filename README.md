@@ -49,6 +49,10 @@ routine defines only names that begin with `SORTNET_` or `sort_hand_`.
 `check`, `sort` and `trial` also read saved routines in the unguarded form, which has no include
 guard and calls its macros `TILE_MIN` and `TILE_MAX`. A file has to be wholly in one form.
 
+## Limits
+- A routine's file may have at most 1,048,576 bytes. `check`, `sort` and `trial` refuse a longer one
+  with exit code 1, using a few megabytes, even if it's a pipe that never ends.
+
 ## The search
 It starts from the standard pairwise network. A candidate keeps the head of the current network and
 mutates its tail. The head's zero-one inputs are run once, and each tail is run on the distinct
@@ -89,6 +93,8 @@ numbers that it uses. A change to the search has to be made in src/plain.tests t
   once, and of the insertion sort that `trial` compares it with.
 - `check`, `sort` and `trial` run a routine, or succeed, only once the network that was read from
   its file has passed. Reading a routine's text, and the exit code for a failure, are only tested.
+- Every read of a named file is given the limit of 1,048,576 bytes. The message for a longer one, and
+  the memory that refusing it takes, are only tested.
 
 **`search`**
 - Whatever it prints reads back as a network that has passed the check, is for the hand size on the

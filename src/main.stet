@@ -13,6 +13,8 @@ import ./standard
 import ./trial { HandCount }
 import ./zero_one { Verified }
 
+const max_routine_bytes = 1_048_576
+
 // Finds short sorting networks for hands of up to 16 tiles, and writes them as C.
 type Command =
   | search(size: HandSize, SearchOptions)  // print the shortest routine that a search finds
@@ -81,7 +83,11 @@ fn load(file: cli.File) -> Verified {
     }
   }
 
-  text = io.read_text(file.path())
+  text = io.read_text(file.path(), max_routine_bytes) catch io.Error { reason: :too_large, .. } {
+    rule = "a routine's file may have at most {max_routine_bytes.with_commas()} bytes"
+    fail Rejected { message: "{file.text()}: too large: {rule}" }
+  }
+
   zero_one.verify(routine.read(text)) catch e { fail Rejected { message: "{file.text()}: {e}" } }
 }
 
