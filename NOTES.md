@@ -1,12 +1,6 @@
 # Notes
 
 ## Open questions
-- SPEC.md doesn't say what language the simulator is written in. Routines are written in C, which
-  most languages can call.
-- Does "branch-free" have to hold in every build? A minimum is written with `?:`. GCC 12 makes no
-  branch of that in C on x86-64, but does in C++ at -O0 or -Og, or for a processor with no
-  conditional move. Bit masks would avoid those, at about the same speed once optimized. They're
-  harder to read, and routines that are already saved would have to be made again.
 - Should the routine for one tile be free of warnings under `-Wextra` too? It has no steps, so GCC
   warns there that `h` is unused. A line `(void)h;` would quiet that, but the form that was asked for
   has no such line, so it isn't printed.
@@ -15,7 +9,8 @@
 1. No routine is emitted until it has put every hand of zeros and ones in order.
 2. The routine that I'm given, read back and run, orders every hand exactly as insertion sort does.
 3. No tile is lost or made up, and duplicates are kept.
-4. A routine is a straight run of minimum and maximum steps, with no branch or loop.
+4. A routine is a straight run of minimum and maximum steps, with no branch or loop. That holds of its
+   text, and of an optimized build for a processor with conditional moves.
 5. The same size, seed and budget always give me the same network, on any number of cores.
 6. I get a routine for the size that I asked for. It's never longer than the standard network, or
    longer for a larger budget.

@@ -50,8 +50,13 @@ routine defines only names that begin with `SORTNET_` or `sort_hand_`.
 guard and calls its macros `TILE_MIN` and `TILE_MAX`. A file has to be wholly in one form.
 
 ## Limits
+- Routines are written only in C, which also compiles as C++. The one for a single tile has no steps,
+  so `-Wextra` warns that its parameter is unused.
+- "Branch-free" is promised of a routine's text, and of an optimized build for a processor with
+  conditional moves. Another build may turn a minimum into a branch, as g++ does at -O0.
 - A routine's file may have at most 1,048,576 bytes. `check`, `sort` and `trial` refuse a longer one
   with exit code 1, using a few megabytes, even if it's a pipe that never ends.
+- A line of hands has no largest size, so `sort` may use memory in step with its longest line.
 
 ## The search
 It starts from the standard pairwise network. A candidate keeps the head of the current network and
@@ -126,8 +131,7 @@ are also checked as they run, such as those in the search.
 
 ## What's only tested
 - That the text means the same to a C compiler as to this tool. Routines of every size are compiled
-  and compared with insertion sort, and their machine code is searched for branches. Another
-  compiler, or one that isn't optimizing, may turn a minimum into a branch, as g++ does at -O0.
+  and compared with insertion sort, and their optimized machine code is searched for branches.
 - That an edited routine that `check` passes still sorts when it's compiled. test/edited.sh tries
   about a thousand edits, in both forms.
 - That routines fit into a simulator. test/included.sh includes random mixes of them from C and C++,
