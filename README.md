@@ -47,15 +47,17 @@ order and any number of times. Of two for the same size, the first is used. Outs
 routine defines only names that begin with `SORTNET_` or `sort_hand_`.
 
 `check`, `sort` and `trial` also read saved routines in the unguarded form, which has no include
-guard and calls its macros `TILE_MIN` and `TILE_MAX`. A file has to be wholly in one form.
+guard and calls its macros `TILE_MIN` and `TILE_MAX`. A file has to be wholly in one form. A
+simulator can include an unguarded routine only once, and not beside another for the same size.
 
 ## Limits
-- Routines are written only in C, which also compiles as C++. The one for a single tile has no steps,
-  so `-Wextra` warns that its parameter is unused.
+- Routines are written only in C, which also compiles as C++. The one for a single tile has no
+  steps, so `-Wextra` warns that its parameter is unused.
 - "Branch-free" is promised of a routine's text, and of an optimized build for a processor with
   conditional moves. Another build may turn a minimum into a branch, as g++ does at -O0.
 - A routine's file may have at most 1,048,576 bytes. `check`, `sort` and `trial` refuse a longer one
-  with exit code 1, using a few megabytes, even if it's a pipe that never ends.
+  with exit code 1, using a few megabytes, even if it's a pipe that never ends. A file within the
+  limit takes up to about 20 MB, if it has a million blank lines.
 - A line of hands has no largest size, so `sort` may use memory in step with its longest line.
 
 ## The search
@@ -98,8 +100,8 @@ numbers that it uses. A change to the search has to be made in src/plain.tests t
   once, and of the insertion sort that `trial` compares it with.
 - `check`, `sort` and `trial` run a routine, or succeed, only once the network that was read from
   its file has passed. Reading a routine's text, and the exit code for a failure, are only tested.
-- Every read of a named file is given the limit of 1,048,576 bytes. The message for a longer one, and
-  the memory that refusing it takes, are only tested.
+- Every read of a named file is given the limit of 1,048,576 bytes. The message for a longer one,
+  and the memory that refusing it takes, are only tested.
 
 **`search`**
 - Whatever it prints reads back as a network that has passed the check, is for the hand size on the
