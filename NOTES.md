@@ -1,26 +1,33 @@
 # Notes
 
 ## Open questions
-- Should the routine for one tile be free of warnings under `-Wextra` too? It has no steps, so GCC
-  warns there that `h` is unused. A line `(void)h;` would quiet that, but the form that was asked
-  for has no such line, so it isn't printed.
+None.
 
 ## Rules that must always hold
-1. No routine is emitted until it has put every hand of zeros and ones in order.
+1. No routine is emitted until it has put every hand of zeros and ones in order, and no part of a
+   bundle until all of its routines have.
 2. The routine that I'm given, read back and run, orders every hand exactly as insertion sort does.
 3. No tile is lost or made up, and duplicates are kept.
 4. A routine is a straight run of minimum and maximum steps, with no branch or loop. That holds of
-   its text, and of an optimized build for a processor with conditional moves.
+   its text, and of an optimized build for a processor with conditional moves. A bundle's only
+   branch is its chooser's choice by the number of tiles.
 5. The same size, seed and budget always give me the same network, on any number of cores.
 6. I get a routine for the size that I asked for. It's never longer than the standard network, or
    longer for a larger budget.
-7. Tens of thousands of candidates and a million hands take seconds.
-8. I can include newly printed routines of any sizes, in any order and any number of times, from C
-   or C++. They define no name outside a function but those that begin with `SORTNET_` or
-   `sort_hand_`.
+7. Tens of thousands of candidates and a million hands take seconds. So do ten million hands of
+   mixed sizes, and `sort`'s memory doesn't grow with the number of lines.
+8. I can include bundles and guarded routines of any sizes together, in any order and any number of
+   times, from C or C++. They define no name outside a function but those that begin with
+   `SORTNET_` or `sort_hand_`. Including a bundle causes no warning.
 9. A routine that I saved in the unguarded form keeps giving the same answers, if its file is within
    the size limit.
 10. Any file that `check` passes, in either form, sorts every hand when it's compiled.
+11. In any bundle that `check` passes, the compiled chooser orders the first n tiles as insertion
+    sort does and returns 1, for each n from 0 to the bundle's size. It reads and writes nothing
+    beyond them. For any other n it returns 0 and touches nothing.
+12. With a bundle, `sort` prints each hand's own tiles, in order, on that hand's own line, whatever
+    the sizes of the hands around it.
+13. A bundle is never used if any of its routines doesn't sort, even one that my input doesn't need.
 
 ## Other rules
 - A hand size of 0 is refused. A size of 1 gives a function with no steps.
@@ -34,10 +41,17 @@
 - A routine is refused, at the first line that doesn't fit, if it mixes the two forms, if its
   guard's two lines and its function don't have the same size, if its guard has no `#endif`, or if
   code follows that. A line that's missing at the end has the number after the file's last line.
+- A bundle is a guarded routine for each size from 2 up, in order, and then the chooser for the last
+  one. A broken form is reported before a routine that doesn't sort, and of those, the smallest.
+- The first line that doesn't fit is the first at which the file can be neither a routine nor a
+  bundle. So a bundle that doesn't start at 2 is refused at the line of code after its first routine.
+- `bundle` prints its summaries once the whole bundle has been written.
 - A routine's file that's too large is refused as that, whatever else is wrong with it. One within
   the limit that isn't UTF-8 counts as a file that can't be read, with exit code 2.
-- `sort` stops at the first line that isn't a whole hand, even a blank one, after printing the
-  hands before it. If those can't be written, it reports that instead.
+- `sort` stops at the first line that isn't a hand, after printing the hands before it. If those
+  can't be written, it reports that instead.
+- With a single routine, a hand has exactly its size, so a blank line is refused. With a bundle, a
+  line of only space is a hand of no tiles, even if it's the last and has no newline.
 - In `sort`'s input, tiles are decimal numbers that may have zeros in front, with spaces, tabs,
   carriage returns or form feeds between them. A byte-order mark at the start is skipped, and the
   last line needs no newline.
