@@ -1,6 +1,6 @@
 // Many hands side by side, so that one vector instruction takes a step in all of them.
 import masks
-import ./network { Comparator, HandSize, Network, Tile, max_hand_size, tile_after }
+import ./network { Comparator, HandSize, Network, Tile, TileCount, max_hand_size, tile_after }
 
 pub const column_count = 64
 
@@ -14,7 +14,7 @@ pub type Columns = [Row; max_hand_size]
 
 pub fn empty() -> Columns { [[0; column_count]; max_hand_size] }
 
-pub fn hand_in(columns: Columns, column: Column, hand_size: HandSize) -> List<Tile> {
+pub fn hand_in(columns: Columns, column: Column, hand_size: TileCount) -> List<Tile> {
   claim result.size == hand_size
   claim every wire in 0..hand_size { result[wire] == columns[wire][column] }
 

@@ -3,13 +3,17 @@ must only panic explicitly
 
 part proofs/hands
 
-import ./network { HandSize, Tile }
+import ./network { HandSize, Tile, TileCount }
 
-// Reads a line into `hand`, which is reused from line to line. Returns false unless the line has
-// exactly one tile for each position.
-pub fn parse(line: [u8], edit hand: [Tile]) -> Bool {
-  claim result == is_hand(line, hand.size)
-  claim if result { hand == tiles_in(line) }
+// How many tiles a line may have.
+pub data Sizes { fewest: TileCount, most: HandSize }
+
+// Reads a line into the start of `hand`, and returns the number of tiles. Returns none if there are
+// too many, or if a word isn't a tile.
+pub fn parse(line: [u8], edit hand: [Tile]) -> Size? {
+  claim (result is not none) == (is_hand(line) and line.word_list().size <= hand.size)
+  claim if result is some(count) { count <= hand.size }
+  claim if result is some(count) { hand == tiles_in(line) + (old hand)[count..] }
 
   var count = 0
   for word in line.words() {
@@ -18,13 +22,13 @@ pub fn parse(line: [u8], edit hand: [Tile]) -> Bool {
       is_tile(line.word_list()[i]) and hand[i] == tile_of(line.word_list()[i])
     }
 
-    if count == hand.size { return false }
-    number = word.parse_digits(10) else return false
-    hand[count] = Tile.of(number) else return false
+    if count == hand.size { return none }
+    number = word.parse_digits(10) else return none
+    hand[count] = Tile.of(number) else return none
     count += 1
   }
 
-  count == hand.size
+  count
 }
 
 pub fn format(hand: [Tile], edit line: Text) {
@@ -44,8 +48,12 @@ pub spec fn tile_of(word: [u8]) -> Tile {
   if is_tile(word) { Tile(value_of_digits(word, 10)) } else { 0 }
 }
 
-pub spec fn is_hand(line: [u8], hand_size: Int) -> Bool {
-  line.word_list().size == hand_size and every word in line.word_list() { is_tile(word) }
+pub spec fn is_hand(line: [u8]) -> Bool {
+  every word in line.word_list() { is_tile(word) }
+}
+
+pub spec fn is_allowed(line: [u8], sizes: Sizes) -> Bool {
+  is_hand(line) and sizes.fewest <= line.word_list().size <= sizes.most
 }
 
 pub spec fn tiles_in(line: [u8]) -> List<Tile> { line.word_list().map(word => tile_of(word)) }

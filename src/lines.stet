@@ -1,4 +1,5 @@
-// Sorts hands that are given as lines of text, many at a time.
+// Sorts hands that are given as lines of text, many at a time. A short hand is padded to the size
+// of the network, so hands of all sizes go through it together, and stay in their order.
 must only panic explicitly
 
 part proofs/lines
@@ -6,9 +7,9 @@ part proofs/lines
 import masks
 import cpu/simd512
 import ./columns { Column, Columns, column_count, hand_in }
-import ./hands { is_hand, is_tile, line_for, spaced, tile_of, tiles_in }
-import ./network { HandSize, Tile, max_hand_size }
-import ./sorting
+import ./hands { Sizes, is_allowed, is_hand, is_tile, line_for, spaced, tile_of, tiles_in }
+import ./network { HandSize, Tile, TileCount, max_hand_size }
+import ./sorting { is_padded, padding }
 import ./zero_one { Verified }
 
 // The longest line that's printed has three digits and a separator for each tile.
@@ -28,18 +29,28 @@ const spellings: [Spelling; 256] = make_spellings()
 // The hands take up `size` bytes. If it's `stopped`, the line after them isn't a hand.
 pub data Sorted { hands: Size, size: Size, stopped: Bool }
 
+// How many tiles the hand in each column has.
+type Counts = [TileCount; column_count]
+
+// A line takes `size` bytes with its newline.
+data Line { size: Size, tile_count: TileCount }
+
 // Overwrites the start of the text with its hands in order, as far as the first line that isn't a
-// hand or has no newline.
-pub fn sort(verified: Verified, edit text: [u8]) -> Sorted {
-  claim result.size <= text.size
-    and is_outcome(result, text[..result.size], old text, verified.network.hand_size)
+// hand or has no newline. A hand has from `fewest` tiles up to the size of the network.
+pub fn sort(verified: Verified, fewest: TileCount, edit text: [u8]) -> Sorted {
+  claim result.size <= text.size and is_outcome(result, text[..result.size], old text, Sizes {
+    fewest,
+    most: verified.network.hand_size,
+  })
+
   claim never panics
   claim terminates
 
-  hand_size = verified.network.hand_size
+  sizes = Sizes { fewest, most: verified.network.hand_size }
   spec given = text
   spec all = given.parts('\n')
-  var tiles = columns.empty(), printed = [u8(0); column_count * window_size]
+  var tiles = columns.empty(), counts: Counts = [0; column_count]
+  var printed = [u8(0); column_count * window_size]
   var read_to: Size = 0, written_to: Size = 0, hand_count: Size = 0
   loop {
     // The output never overtakes the input, so what's still to be read is as it was given.
@@ -47,21 +58,23 @@ pub fn sort(verified: Verified, edit text: [u8]) -> Sorted {
     invariant hand_count <= read_to
       and hand_count < all.size
       and given[read_to..].parts('\n') == all[hand_count..]
-    invariant are_hands(all[..hand_count], hand_size)
+    invariant are_hands(all[..hand_count], sizes)
     invariant text[..written_to] == sorted_lines(all[..hand_count])
     decreases text.size - read_to
 
-    (count, taken) = read_hands(text[read_to..], hand_size, edit tiles)
+    (count, taken) = read_hands(text[read_to..], sizes, edit tiles, edit counts)
     spec batch = all[hand_count..hand_count + count]
     spec dealt = tiles
     prove batch == text[read_to..].parts('\n')[..count]
     sorting.sort_columns(verified, edit tiles)
-    size = print_hands(tiles, count, hand_size, edit printed)
+    size = print_hands(tiles, counts, count, edit printed)
     prove every column in 0..count {
-      hand_in(tiles, column, hand_size) == tiles_in(batch[column]).sorted()
+      hand_in(tiles, column, counts[column]) == tiles_in(batch[column]).sorted()
+    } by {
+      sorting.padding_stays_behind(dealt, tiles, column, counts[column], sizes.most)
     }
 
-    proof prints_sorted_lines(tiles, batch, hand_size)
+    proof prints_sorted_lines(tiles, counts, batch, sizes)
     prove size <= taken
     prove all[..hand_count + count] == all[..hand_count] + batch
     prove sorted_lines(all[..hand_count + count])
@@ -76,47 +89,53 @@ pub fn sort(verified: Verified, edit text: [u8]) -> Sorted {
 
 // Fills the columns, unless it comes to the end or to a line that isn't a hand. Returns the number
 // of hands, and the number of bytes that they take.
-simd fn read_hands(text: [u8], hand_size: HandSize, edit tiles: Columns) -> (Size, Size) {
+simd fn read_hands(
+  text: [u8],
+  sizes: Sizes,
+  edit tiles: Columns,
+  edit counts: Counts,
+) -> (Size, Size) {
   claim result.0 <= column_count and result.0 <= result.1 <= text.size
-  claim has_read(text, result.0, result.1, hand_size, tiles)
-  claim result.0 == column_count or stops_at(text.parts('\n'), result.0, hand_size)
+  claim has_read(text, result.0, result.1, sizes, tiles, counts)
+  claim result.0 == column_count or stops_at(text.parts('\n'), result.0, sizes)
 
   simd512.enable()
   var at: Size = 0, numbers = [u8(0); window_size + 1]
   for column in 0..column_count {
     // The columns so far hold the lines before `at`.
-    invariant column <= at <= text.size and has_read(text, column, at, hand_size, tiles)
+    invariant column <= at <= text.size and has_read(text, column, at, sizes, tiles, counts)
 
     spec before = tiles
-    size = if text.slice(at, at + window_reach) is some(window)
-        and read_usual_line(window, hand_size, column, edit numbers, edit tiles) is some(usual) {
+    line = if text.slice(at, at + window_reach) is some(window)
+        and read_usual_line(window, sizes, column, edit numbers, edit tiles) is some(usual) {
       usual
     } else {
-      read_any_line(text[at..], hand_size, column, edit tiles) else {
-        proof earlier_hands_stay(text, column, at, hand_size, before, tiles)
+      read_any_line(text[at..], sizes, column, edit tiles) else {
+        proof earlier_hands_stay(text, column, at, sizes, before, tiles, counts)
         return (column, at)
       }
     }
 
-    proof earlier_hands_stay(text, column, at, hand_size, before, tiles)
-    at += size
+    proof earlier_hands_stay(text, column, at, sizes, before, tiles, counts)
+    counts[column] = line.tile_count
+    at += line.size
   }
 
   (column_count, at)
 }
 
-// Reads a line that fits in the window and has no tile of over three digits, and returns its size.
-// It returns none for any other line, which may still be a hand. `numbers` is scratch space.
+// Reads a line that fits in the window and has no tile of over three digits. It returns none for
+// any other line, which may still be a hand. `numbers` is scratch space.
 inline fn read_usual_line(
   window: [u8],
-  hand_size: HandSize,
+  sizes: Sizes,
   column: Column,
   edit numbers: [u8; window_size + 1],
   edit tiles: Columns,
-) -> Size? {
+) -> Line? {
   require window.size == window_reach
-  claim if result is some(size) {
-    1 <= size <= window.size and is_read(window, size, hand_size, tiles, column)
+  claim if result is some(found) {
+    1 <= found.size <= window.size and is_read(window, found, sizes, tiles, column)
   }
 
   claim keeps_other_columns(tiles, old tiles, column)
@@ -126,10 +145,12 @@ inline fn read_usual_line(
   digits = masks.bitmask_x64(k => window[k] -% '0' < 10) & line
   spaces = masks.bitmask_x64(k => (window[k] == ' ') | (window[k] == '\t') | (window[k] == '\r'))
   too_large = read_numbers(window, edit numbers)
+  numbers[window_size] = padding
 
   starts = run_starts(digits)
   unusual = unusual_bytes(line, digits, spaces, too_large)
-  if newlines == 0 or unusual != 0 or starts.count_ones() != hand_size { return none }
+  tile_count = starts.count_ones()
+  if newlines == 0 or unusual != 0 or not (sizes.fewest <= tile_count <= sizes.most) { return none }
 
   end = masks.first_set_bit(newlines)
   prove every k in 0..64 { not has_bit(unusual, k) }
@@ -148,8 +169,8 @@ inline fn read_usual_line(
   }
 
   prove marks_words(starts, window[..end], 0)
-  take_tiles(proof_only(window[..end]), starts, numbers, hand_size, column, edit tiles)
-  end + 1
+  take_tiles(proof_only(window[..end]), starts, numbers, sizes.most, column, edit tiles)
+  Line { size: end + 1, tile_count }
 }
 
 inline fn bits_before_first(mask: u64) -> u64 {
@@ -209,46 +230,53 @@ inline fn read_number(a: u8, b: u8, c: u8) -> (u8, Bool) {
   (number, of_two > (if third > 5 { u8(24) } else { 25 }))
 }
 
-// Copies the number at each start into the column.
+// Copies the number at each start into the column. Once the starts run out, the next is taken to be
+// at 64, so the rest of the wires get padding without a branch.
 inline fn take_tiles(
   line: ProofOnly<List<u8>>,
   starts: u64,
   numbers: [u8; window_size + 1],
-  hand_size: HandSize,
+  wire_count: HandSize,
   column: Column,
   edit tiles: Columns,
 ) {
   proved require line.size < window_size
     and marks_words(starts, line, 0)
-    and starts.count_ones() == hand_size
+    and starts.count_ones() <= wire_count
+    and numbers[window_size] == padding
   proved require every k in 0..line.size {
     if not line[k].is_space() { is_tile_at(line, k, numbers[k]) }
   }
 
-  claim is_hand(line, hand_size) and hand_in(tiles, column, hand_size) == tiles_in(line)
+  claim is_hand(line) and holds_line(tiles, column, starts.count_ones(), wire_count, line)
   claim keeps_other_columns(tiles, old tiles, column)
 
+  spec tile_count = starts.count_ones()
   spec words = line.word_list()
   spec var from = 0
   var left = starts
 
   // With a fixed bound, the loop is unrolled.
   for wire in 0..max_hand_size {
-    spec done = min(wire, hand_size)
+    spec done = min(wire, tile_count)
 
     // `from` is the end of the last word that was taken, and `left` marks the words after it.
     invariant 0 <= from <= line.size
       and is_between_words(line, from)
       and marks_words(left, line, from)
-    invariant left.count_ones() == hand_size - done
+    invariant left.count_ones() == tile_count - done
     invariant done <= words.size and line[from..].word_list() == words[done..]
     invariant every i in 0..done { is_tile(words[i]) and tiles[i][column] == tile_of(words[i]) }
+    invariant every i in done..min(wire, wire_count) { tiles[i][column] == padding }
 
-    if wire < hand_size {
+    if wire < wire_count {
       proof one_bit_fewer(left)
-      spec start = masks.first_set_bit(left)
-      proof first_marked_word(line, from, left, start, masks.clear_first_set_bit(left))
-      spec from = line.word_end(start)
+      if left != 0 {
+        spec start = masks.first_set_bit(left)
+        proof first_marked_word(line, from, left, start, masks.clear_first_set_bit(left))
+        spec from = line.word_end(start)
+      }
+
       tiles[wire][column] = numbers[masks.first_set_bit(left)]
       left = masks.clear_first_set_bit(left)
     }
@@ -258,46 +286,52 @@ inline fn take_tiles(
   proof no_marked_word(line, from)
 }
 
-// Returns the size of the text's first line, or none if there isn't one or it isn't a hand.
-fn read_any_line(text: [u8], hand_size: HandSize, column: Column, edit tiles: Columns) -> Size? {
-  claim if result is some(size) {
-    1 <= size <= text.size and is_read(text, size, hand_size, tiles, column)
+// Reads the text's first line. Returns none if there isn't one or it isn't a hand.
+fn read_any_line(text: [u8], sizes: Sizes, column: Column, edit tiles: Columns) -> Line? {
+  claim if result is some(found) {
+    1 <= found.size <= text.size and is_read(text, found, sizes, tiles, column)
   } else {
-    not (text.find('\n') is some(end) and is_hand(text[..end], hand_size))
+    not (text.find('\n') is some(end) and is_allowed(text[..end], sizes))
   }
 
   claim keeps_other_columns(tiles, old tiles, column)
 
   end = try text.find('\n')
-  var hand = [Tile(0); max_hand_size]
-  if not hands.parse(text[..end], edit hand[..hand_size]) { return none }
-  for wire in 0..hand_size { tiles[wire][column] = hand[wire] }
-  end + 1
+  var hand = [padding; max_hand_size]
+  tile_count = try hands.parse(text[..end], edit hand[..sizes.most])
+  if tile_count < sizes.fewest { return none }
+  for wire in 0..sizes.most { tiles[wire][column] = hand[wire] }
+  Line { size: end + 1, tile_count }
 }
 
 // Prints the first `count` columns, and returns the number of bytes.
 simd fn print_hands(
   tiles: Columns,
+  counts: Counts,
   count: Size,
-  hand_size: HandSize,
   edit printed: [u8; column_count * window_size],
 ) -> Size {
   require count <= column_count
-  claim result <= printed.size and printed[..result] == lines_for(tiles, count, hand_size)
+  claim result <= printed.size and printed[..result] == lines_for(tiles, counts, count)
 
   var at: Size = 0
   for column in 0..count {
     // No line is longer than a window, so there's always room for the next.
-    invariant at <= column * window_size and printed[..at] == lines_for(tiles, column, hand_size)
+    invariant at <= column * window_size and printed[..at] == lines_for(tiles, counts, column)
 
-    at += print_hand(tiles, column, hand_size, edit printed[at..at + window_size])
+    at += print_hand(tiles, column, counts[column], edit printed[at..at + window_size])
   }
 
   at
 }
 
 // Returns the size of the line. What follows it is overwritten too.
-inline fn print_hand(tiles: Columns, column: Column, hand_size: HandSize, edit line: [u8]) -> Size {
+inline fn print_hand(
+  tiles: Columns,
+  column: Column,
+  hand_size: TileCount,
+  edit line: [u8],
+) -> Size {
   require line.size == window_size
   claim result <= window_size and line[..result] == line_for(hand_in(tiles, column, hand_size))
 
@@ -310,8 +344,10 @@ inline fn print_hand(tiles: Columns, column: Column, hand_size: HandSize, edit l
     if wire < hand_size { size += print_tile(tiles[wire][column], size, edit line) }
   }
 
-  line[size - 1] = '\n'
-  size
+  // The newline takes the place of the last space, if there is one.
+  end = max(size - 1, 0)
+  line[end] = '\n'
+  end + 1
 }
 
 inline fn print_tile(tile: Tile, at: Size, edit line: [u8]) -> Size {
@@ -342,16 +378,16 @@ fn spelling_of(tile: Tile) -> Spelling {
 
 // What `sort` has to make of a text. It prints each line's own tiles in order, one line for one,
 // and stops only where it has to.
-pub spec fn is_outcome(sorted: Sorted, output: [u8], text: [u8], hand_size: Int) -> Bool {
+pub spec fn is_outcome(sorted: Sorted, output: [u8], text: [u8], sizes: Sizes) -> Bool {
   all = text.parts('\n')
-  stops_at(all, sorted.hands, hand_size)
-    and are_hands(all[..sorted.hands], hand_size)
+  stops_at(all, sorted.hands, sizes)
+    and are_hands(all[..sorted.hands], sizes)
     and output == sorted_lines(all[..sorted.hands])
     and sorted.stopped == (sorted.hands < all.size - 1 or all[sorted.hands].size > 0)
 }
 
-spec fn are_hands(lines: [List<u8>], hand_size: Int) -> Bool {
-  every line in lines { is_hand(line, hand_size) }
+spec fn are_hands(lines: [List<u8>], sizes: Sizes) -> Bool {
+  every line in lines { is_allowed(line, sizes) }
 }
 
 spec fn sorted_lines(lines: [List<u8>]) -> List<u8> {
@@ -359,20 +395,29 @@ spec fn sorted_lines(lines: [List<u8>]) -> List<u8> {
 }
 
 // The last of a text's parts is what follows its last newline.
-spec fn stops_at(parts: [List<u8>], at: Int, hand_size: Int) -> Bool {
-  0 <= at < parts.size and (at == parts.size - 1 or not is_hand(parts[at], hand_size))
+spec fn stops_at(parts: [List<u8>], at: Int, sizes: Sizes) -> Bool {
+  0 <= at < parts.size and (at == parts.size - 1 or not is_allowed(parts[at], sizes))
 }
 
 // The text's first `count` lines take `size` bytes, and are the hands in the first columns.
-spec fn has_read(text: [u8], count: Int, size: Int, hand_size: HandSize, tiles: Columns) -> Bool {
+spec fn has_read(
+  text: [u8],
+  count: Int,
+  size: Int,
+  sizes: Sizes,
+  tiles: Columns,
+  counts: Counts,
+) -> Bool {
   all = text.parts('\n')
   0 <= count <= column_count
     and count < all.size
     and 0 <= size <= text.size
     and text[size..].parts('\n') == all[count..]
     and size == all[..count].sum(line => line.size + 1)
-    and are_hands(all[..count], hand_size)
-    and every column in 0..count { hand_in(tiles, column, hand_size) == tiles_in(all[column]) }
+    and are_hands(all[..count], sizes)
+    and every column in 0..count {
+      holds_line(tiles, column, counts[column], sizes.most, all[column])
+    }
 }
 
 spec fn spells(spelling: Spelling, tile: Int) -> Bool {
@@ -381,26 +426,33 @@ spec fn spells(spelling: Spelling, tile: Int) -> Bool {
   spelling.bytes.le_bytes()[..spelling.size] == decimal(tile) + [' ']
 }
 
-spec fn lines_for(tiles: Columns, count: Int, hand_size: HandSize) -> List<u8> {
+spec fn lines_for(tiles: Columns, counts: Counts, count: Int) -> List<u8> {
   require 0 <= count <= column_count
 
   if count == 0 { return [] }
-  lines_for(tiles, count - 1, hand_size) + line_for(hand_in(tiles, count - 1, hand_size))
+  lines_for(tiles, counts, count - 1) + line_for(hand_in(tiles, count - 1, counts[count - 1]))
 }
 
-// The text's first line takes `size` bytes with its newline, and is the hand that's in the column.
-spec fn is_read(
-  text: [u8],
-  size: Int,
-  hand_size: HandSize,
+// This is the text's first line, and it's the hand that's in the column.
+spec fn is_read(text: [u8], line: Line, sizes: Sizes, tiles: Columns, column: Column) -> Bool {
+  end = line.size - 1
+  0 <= end < text.size
+    and text[end] == '\n'
+    and (every k in 0..end { text[k] != '\n' })
+    and is_allowed(text[..end], sizes)
+    and holds_line(tiles, column, line.tile_count, sizes.most, text[..end])
+}
+
+// The column has the line's tiles, and then padding.
+spec fn holds_line(
   tiles: Columns,
   column: Column,
+  tile_count: TileCount,
+  wire_count: HandSize,
+  line: [u8],
 ) -> Bool {
-  1 <= size <= text.size
-    and text[size - 1] == '\n'
-    and (every k in 0..size - 1 { text[k] != '\n' })
-    and is_hand(text[..size - 1], hand_size)
-    and hand_in(tiles, column, hand_size) == tiles_in(text[..size - 1])
+  hand_in(tiles, column, tile_count) == tiles_in(line)
+    and is_padded(tiles, column, tile_count, wire_count)
 }
 
 spec fn keeps_other_columns(tiles: Columns, before: Columns, column: Int) -> Bool {

@@ -1,12 +1,14 @@
 import sim
 import ./standard
 
-// The plain version reads, sorts and prints one line at a time.
-fn plain_sort(verified: Verified, text: Str) -> (Text, Sorted) {
-  var hand = List.filled(verified.network.hand_size, Tile(0)), output = "", count = 0, rest = text
-  while rest.cut('\n') is (line, some(after)) and hands.parse(line, edit hand) {
-    sorting.sort(verified, edit hand)
-    hands.format(hand, edit output)
+// The plain version reads, sorts and prints one line at a time, with no network and no padding.
+fn plain_sort(sizes: Sizes, text: Str) -> (Text, Sorted) {
+  var hand = List.filled(sizes.most, Tile(0)), output = "", count = 0, rest = text
+  while rest.cut('\n') is (line, some(after))
+      and hands.parse(line, edit hand) is some(size)
+      and size >= sizes.fewest {
+    sorting.insertion_sort(edit hand[..size])
+    hands.format(hand[..size], edit output)
     output.push('\n')
     (count, rest) = (count + 1, after)
   }
@@ -14,15 +16,18 @@ fn plain_sort(verified: Verified, text: Str) -> (Text, Sorted) {
   (output, Sorted { hands: count, size: output.size, stopped: not rest.is_empty() })
 }
 
-fn expect_same_as_plain(hand_size: HandSize, text: Str) {
-  verified = zero_one.verify(standard.pairwise(hand_size))
-  var buffer = copy text.bytes
-  sorted = sort(verified, edit buffer)
-  expect (buffer[..sorted.size].utf8_lossy(), sorted) == plain_sort(verified, text)
+// Tries the text as hands of just this size, and as hands of any size up to it.
+fn expect_same_as_plain(most: HandSize, text: Str) {
+  verified = zero_one.verify(standard.pairwise(most))
+  for fewest in [TileCount(most), 0] {
+    var buffer = copy text.bytes
+    sorted = sort(verified, fewest, edit buffer)
+    expect (buffer[..sorted.size].utf8_lossy(), sorted) == plain_sort(Sizes { fewest, most }, text)
+  }
 }
 
 // Most lines are as the tool prints them, and the rest have odd spaces and leading zeros.
-fn any_hand(hand_size: HandSize) -> Text {
+fn any_hand(hand_size: TileCount) -> Text {
   (is_odd, least) = (Sim.below(4) == 0, sim.one_of([0, 0, 100]))
   var line: Text = if is_odd { sim.one_of(["", " ", "\t"]) } else { "" }
   for wire in 0..hand_size {
@@ -42,6 +47,15 @@ fn any_hands(hand_size: HandSize, count: Int) -> Text {
 
 test "it sorts what the plain version does" (hand_size: HandSize, count: u8) {
   expect_same_as_plain(hand_size, any_hands(hand_size, count))
+}
+
+test "it sorts any mix of sizes as the plain version does" (most: HandSize, count: u8) {
+  expect_same_as_plain(most, List.filled_by(count, _ => any_hand(Sim.below(most + 1))).join(""))
+}
+
+test "a hand keeps its own largest tiles, and gets none from the hand that had its column before" {
+  (earlier, later) = ("0 ".repeat(each(0..=16)), "255 ".repeat(each(0..16)))
+  expect_same_as_plain(16, "{earlier}\n".repeat(64) + "{later}\n{later}254\n".repeat(32))
 }
 
 test "it stops where the plain version does" (hand_size: HandSize, before: u8) {

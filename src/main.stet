@@ -103,11 +103,11 @@ fn check(file: cli.File) {
 // free.
 fn sort(file: cli.File) {
   // Only pieces of the input are sorted, and only with the routine in the file.
-  claim before pieces.Piece.sort(piece, _) {
+  claim before pieces.Piece.sort(piece, _, _) {
     any Pieces.next(_) returned some(next) { next == piece }
   }
 
-  claim before pieces.Piece.sort(_, used) {
+  claim before pieces.Piece.sort(_, used, _) {
     any load(_) returned loaded { loaded.network == used.network }
   }
 
@@ -118,7 +118,7 @@ fn sort(file: cli.File) {
       Pieces.next,
       :in_order,
       0,
-      (take piece) => piece.sort(verified),
+      (take piece) => piece.sort(verified, verified.network.hand_size),
       (edit hand_count, take piece) => {
         print_piece(piece, edit hand_count)
         piece.give_back()
@@ -130,14 +130,14 @@ fn sort(file: cli.File) {
 fn print_piece(piece: SortedPiece, edit hand_count: Int) {
   // It prints the piece's hands once, each in order, and fails if a line wasn't a hand.
   claim before Stdout.write(bytes) {
-    lines.is_outcome(piece.sorted, bytes, piece.given, piece.hand_size)
+    lines.is_outcome(piece.sorted, bytes, piece.given, piece.sizes)
   }
 
   claim Stdout.write.calls.size <= 1
   claim if succeeds {
     not piece.sorted.stopped
       and io.printed() is some(bytes)
-      and lines.is_outcome(piece.sorted, bytes, piece.given, piece.hand_size)
+      and lines.is_outcome(piece.sorted, bytes, piece.given, piece.sizes)
   }
 
   // A line is blamed only once the hands before it have been written, with none lost.
@@ -147,7 +147,7 @@ fn print_piece(piece: SortedPiece, edit hand_count: Int) {
 
   hand_count += piece.sorted.hands
   io.with_stdout(add => add(piece.buffer[..piece.sorted.size]))
-  if piece.sorted.stopped { fail bad_hand(hand_count + 1, piece.hand_size) }
+  if piece.sorted.stopped { fail bad_hand(hand_count + 1, piece.sizes.most) }
 }
 
 fn bad_hand(line_number: Int, hand_size: HandSize) -> Rejected {

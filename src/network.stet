@@ -4,6 +4,9 @@ pub const max_hand_size = 16
 
 pub type HandSize = Int where 1 <= it <= max_hand_size
 
+// A hand may have no tiles, though no network is that small.
+pub type TileCount = Int where 0 <= it <= max_hand_size
+
 // A position in a hand.
 pub type Wire = u8 where it < max_hand_size
 

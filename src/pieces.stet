@@ -1,7 +1,8 @@
 // Reads standard input in pieces that hold whole lines, for the cores to share.
 import io
+import ./hands { Sizes }
 import ./lines { Sorted }
-import ./network { HandSize }
+import ./network { TileCount }
 import ./zero_one { Verified }
 
 const read_size = 1 << 17
@@ -14,22 +15,22 @@ pub data Piece { buffer: List<u8>, size: Size } where size <= buffer.size
 pub type SortedPiece {
   pub readonly buffer: List<u8>,
   pub readonly sorted: Sorted,
-  pub readonly hand_size: HandSize,
+  pub readonly sizes: Sizes,
   pub readonly given: ProofOnly<List<u8>>,
 }
   claim @sorted.size <= @buffer.size
-    and lines.is_outcome(@sorted, @buffer[..@sorted.size], @given, @hand_size)
+    and lines.is_outcome(@sorted, @buffer[..@sorted.size], @given, @sizes)
 
-pub fn Piece.sort(take self, verified: Verified) -> SortedPiece {
+pub fn Piece.sort(take self, verified: Verified, fewest: TileCount) -> SortedPiece {
   claim result.given == (old @buffer)[..old @size]
-    and result.hand_size == verified.network.hand_size
+    and result.sizes == Sizes { fewest, most: verified.network.hand_size }
 
   spec given = @buffer[..@size]
-  sorted = lines.sort(verified, edit @buffer[..@size])
+  sorted = lines.sort(verified, fewest, edit @buffer[..@size])
   SortedPiece {
     buffer: take @buffer,
     sorted,
-    hand_size: verified.network.hand_size,
+    sizes: Sizes { fewest, most: verified.network.hand_size },
     given: proof_only(given),
   }
 }

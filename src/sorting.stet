@@ -1,8 +1,11 @@
 // Sorts hands with a verified network, and proves the zero-one principle: a network that sorts
 // every hand of zeros and ones sorts every hand.
-import ./columns { Columns, column_count, hand_in }
-import ./network { Comparator, Network, Tile, max_hand_size, tile_after }
+import ./columns { Column, Columns, column_count, hand_in }
+import ./network { Comparator, HandSize, Network, Tile, TileCount, max_hand_size, tile_after }
 import ./zero_one { Verified, bit_after, passes, passes_every_input }
+
+// What follows a hand that's shorter than its network. No tile is larger, so it stays at the end.
+pub const padding: Tile = 255
 
 // Sorts the hand in every column.
 pub fn sort_columns(verified: Verified, edit hands: Columns) {
@@ -19,6 +22,23 @@ pub fn sort_columns(verified: Verified, edit hands: Columns) {
   } by {
     prove hand_in(hands, column, size) == sorted_alone(verified, hand_in(dealt, column, size))
   }
+}
+
+pub spec fn is_padded(hands: Columns, column: Column, count: TileCount, size: HandSize) -> Bool {
+  count <= size and every wire in count..size { hands[wire][column] == padding }
+}
+
+// Sorting a hand along with its padding leaves the hand's own tiles at the front, in order.
+pub proof fn padding_stays_behind(
+  dealt: Columns,
+  hands: Columns,
+  column: Column,
+  count: TileCount,
+  size: HandSize,
+) {
+  require is_padded(dealt, column, count, size)
+  require hand_in(hands, column, size) == hand_in(dealt, column, size).sorted()
+  claim hand_in(hands, column, count) == hand_in(dealt, column, count).sorted()
 }
 
 // What the plain version makes of a hand, which ties a network's meaning to the sorted hand.

@@ -3,7 +3,7 @@ part of hands
 
 // No tile is lost or made up in printing: a printed hand reads back as itself.
 pub proof fn reads_back(hand: [Tile]) {
-  claim is_hand(line_for(hand), hand.size) and tiles_in(line_for(hand)) == hand
+  claim is_hand(line_for(hand)) and tiles_in(line_for(hand)) == hand
 
   printed_words(hand)
   prove every tile in hand { is_tile(decimal(tile)) and tile_of(decimal(tile)) == tile }
@@ -21,7 +21,7 @@ proof fn printed_words(hand: [Tile]) {
 
 // In any order, a line's tiles are printed in no more room than the line and its newline took.
 pub proof fn never_printed_longer(line: [u8], hand: [Tile]) {
-  require hand.size >= 1, is_hand(line, hand.size), is_permutation(hand, tiles_in(line))
+  require is_hand(line), is_permutation(hand, tiles_in(line))
   claim line_for(hand).size <= line.size + 1
 
   spaced_size(hand)

@@ -65,27 +65,29 @@ proof fn earlier_hands_stay(
   text: [u8],
   count: Column,
   size: Int,
-  hand_size: HandSize,
+  sizes: Sizes,
   before: Columns,
   tiles: Columns,
+  counts: Counts,
 ) {
-  require has_read(text, count, size, hand_size, before), keeps_other_columns(tiles, before, count)
-  claim has_read(text, count, size, hand_size, tiles)
+  require has_read(text, count, size, sizes, before, counts),
+    keeps_other_columns(tiles, before, count)
+  claim has_read(text, count, size, sizes, tiles, counts)
 }
 
 // Sorted columns print as their lines should, and in no more room than those took.
-proof fn prints_sorted_lines(tiles: Columns, batch: [List<u8>], hand_size: HandSize) {
-  require batch.size <= column_count, are_hands(batch, hand_size)
+proof fn prints_sorted_lines(tiles: Columns, counts: Counts, batch: [List<u8>], sizes: Sizes) {
+  require batch.size <= column_count, are_hands(batch, sizes)
   require every column in 0..batch.size {
-    hand_in(tiles, column, hand_size) == tiles_in(batch[column]).sorted()
+    hand_in(tiles, column, counts[column]) == tiles_in(batch[column]).sorted()
   }
 
-  claim lines_for(tiles, batch.size, hand_size) == sorted_lines(batch)
+  claim lines_for(tiles, counts, batch.size) == sorted_lines(batch)
   claim sorted_lines(batch).size <= batch.sum(line => line.size + 1)
   decreases batch.size
 
   if batch.last() is some(last) {
-    prints_sorted_lines(tiles, batch[..batch.size - 1], hand_size)
-    hands.never_printed_longer(last, hand_in(tiles, batch.size - 1, hand_size))
+    prints_sorted_lines(tiles, counts, batch[..batch.size - 1], sizes)
+    hands.never_printed_longer(last, hand_in(tiles, batch.size - 1, counts[batch.size - 1]))
   }
 }
