@@ -32,6 +32,40 @@ pub const unguarded_three = """
 
   """
 
+// A guarded routine and a blank line, as someone would write them by hand.
+pub fn routine_for(size: Int, steps: [(Int, Int)]) -> Text {
+  var text = guarded_three.lines()[1..7].join("\n").replace("_3", "_{size}")
+  for (low, high) in steps {
+    (a, b) = ("h[{low}]", "h[{high}]")
+    text.add("\n  \{ unsigned char t = SORTNET_MIN({a}, {b}); ")
+    text.add("{b} = SORTNET_MAX({a}, {b}); {a} = t; }")
+  }
+
+  text + "\n}\n#endif\n\n"
+}
+
+pub fn chooser_for(size: Int) -> Text {
+  cases = List.filled_by(size - 1, at => "case {at + 2}: sort_hand_{at + 2}(h); return 1;")
+  """
+    #ifndef SORTNET_HAND_UP_TO_{size}
+    #define SORTNET_HAND_UP_TO_{size}
+    static inline int sort_hand_up_to_{size}(unsigned char *h, int n) \{
+      switch (n) \{
+        case 0: case 1: return 1;
+        {cases.join("\n    ")}
+        default: return 0;
+      }
+    }
+    #endif
+
+    """
+}
+
+pub const own_two = routine_for(2, [(0, 1)])
+pub const own_three = routine_for(3, [(0, 1), (0, 2), (1, 2)])
+pub const own_four = routine_for(4, [(0, 1), (2, 3), (0, 2), (1, 3), (1, 2)])
+pub const bundle_of_four = own_two + own_three + own_four + chooser_for(4)
+
 // Builds a network from any pairs of numbers, by folding them onto the hand's wires.
 pub fn network_of(hand_size: HandSize, pairs: [(u8, u8)]) -> Network {
   var comparators = List<Comparator>()

@@ -4,8 +4,9 @@ import cli
 import cores
 import io
 import system
+import ./hands { Sizes }
 import ./lines
-import ./network { HandSize, Network }
+import ./network { HandSize, Network, TileCount }
 import ./pieces { Pieces, SortedPiece, SpareBuffers, Spares }
 import ./routine
 import ./search { Budget }
@@ -43,7 +44,7 @@ claim before io.write_stdout(bytes) {
   last cli.read<Command>(_, _, _, _, _) returned command
     and (command is not :search(hand_size, _) or any routine.emit(_, _) returned text {
       bytes == text.bytes
-        and routine.read(text) returns network
+        and routine.read(text) returns :single(network)
         and zero_one.passes_every_input(network)
         and network.hand_size == hand_size
         and network.comparators.size <= standard.pairwise(hand_size).comparators.size
@@ -59,6 +60,9 @@ claim before io.read_text(_, max_bytes) { max_bytes == 1_048_576 }
 
 // A routine or a hand that's wrong.
 type Rejected { message: Text }
+
+// A file's routines, smallest first, and the fewest tiles that `sort` takes with them.
+type Loaded { routines: List<Verified>, fewest_tiles: TileCount }
 
 fn print_shortest(hand_size: HandSize, options: SearchOptions) {
   // All that's printed is a routine from `emit`, which takes only a verified network.
@@ -76,10 +80,13 @@ fn print_shortest(hand_size: HandSize, options: SearchOptions) {
 }
 
 // Every command that uses a routine checks it first, since its file may have been edited.
-fn load(file: cli.File) -> Verified {
+fn load(file: cli.File) -> Loaded {
   claim if succeeds {
     any io.read_text(path, _) returned text {
-      path == file.path() and routine.read(text) returns network and result.network == network
+      path == file.path()
+        and routine.read(text) returns contents
+        and result.routines.map(verified => verified.network) == contents.networks()
+        and result.fewest_tiles == if contents is :single(network) { network.hand_size } else { 0 }
     }
   }
 
@@ -88,37 +95,57 @@ fn load(file: cli.File) -> Verified {
     fail Rejected { message: "{file.text()}: too large: {rule}" }
   }
 
-  zero_one.verify(routine.read(text)) catch e { fail Rejected { message: "{file.text()}: {e}" } }
+  verify_all(routine.read(text)) catch e { fail Rejected { message: "{file.text()}: {e}" } }
+}
+
+fn verify_all(contents: routine.Contents) -> Loaded {
+  match contents {
+    :single(network) => Loaded {
+      routines: [zero_one.verify(network)],
+      fewest_tiles: network.hand_size,
+    }
+    :bundle(networks) => Loaded {
+      routines: networks.map(network => zero_one.verify(network)),
+      fewest_tiles: 0,
+    }
+  }
 }
 
 fn check(file: cli.File) {
   claim before io.write_stdout(_) { load(file) returned _ }
 
-  network = load(file).network
-  inputs = (1 << network.hand_size).with_commas()
-  io.write_stdout("{describe(network)}: sorts all {inputs} hands of zeros and ones\n")
+  var report = ""
+  for verified in load(file).routines {
+    inputs = (1 << verified.network.hand_size).with_commas()
+    report.add("{describe(verified.network)}: sorts all {inputs} hands of zeros and ones\n")
+  }
+
+  io.write_stdout(report)
 }
 
 // Reading, sorting and printing overlap, since each piece of the input goes to whichever core is
-// free.
+// free. A bundle's largest routine sorts the shorter hands too, which are padded for it.
 fn sort(file: cli.File) {
-  // Only pieces of the input are sorted, and only with the routine in the file.
+  // Only pieces of the input are sorted, and only with the file's largest routine and its sizes.
   claim before pieces.Piece.sort(piece, _, _) {
     any Pieces.next(_) returned some(next) { next == piece }
   }
 
-  claim before pieces.Piece.sort(_, used, _) {
-    any load(_) returned loaded { loaded.network == used.network }
+  claim before pieces.Piece.sort(_, used, fewest) {
+    any load(_) returned loaded {
+      loaded.routines.last()?.network == used.network and loaded.fewest_tiles == fewest
+    }
   }
 
-  verified = load(file)
+  loaded = load(file)
+  largest = loaded.routines.last() else panic("a file has at least one routine")
   with Spares = SpareBuffers.new() {
     _ = cores.fold_stream(
       Pieces.new(),
       Pieces.next,
       :in_order,
       0,
-      (take piece) => piece.sort(verified, verified.network.hand_size),
+      (take piece) => piece.sort(largest, loaded.fewest_tiles),
       (edit hand_count, take piece) => {
         print_piece(piece, edit hand_count)
         piece.give_back()
@@ -147,27 +174,32 @@ fn print_piece(piece: SortedPiece, edit hand_count: Int) {
 
   hand_count += piece.sorted.hands
   io.with_stdout(add => add(piece.buffer[..piece.sorted.size]))
-  if piece.sorted.stopped { fail bad_hand(hand_count + 1, piece.sizes.most) }
+  if piece.sorted.stopped { fail bad_hand(hand_count + 1, piece.sizes) }
 }
 
-fn bad_hand(line_number: Int, hand_size: HandSize) -> Rejected {
-  tiles = hand_size.with_noun("tile", "tiles")
+fn bad_hand(line_number: Int, sizes: Sizes) -> Rejected {
+  most = sizes.most.with_noun("tile", "tiles")
+  tiles = if sizes.fewest == 0 { "up to {most}" } else { most }
   Rejected { message: "input line {line_number}: expected {tiles} from 0 to 255" }
 }
 
 fn run_trial(file: cli.File, options: TrialOptions) {
   claim before trial.compare(used, _, _) {
-    any load(_) returned loaded { loaded.network == used }
+    any load(_) returned loaded { loaded.routines.any(verified => verified.network == used) }
   }
 
-  network = load(file).network
-  tally = trial.compare(network, options.hands, options.seed) catch e {
-    panic("a verified routine is wrong: {e}")
+  var report = ""
+  for verified in load(file).routines {
+    tally = trial.compare(verified.network, options.hands, options.seed) catch e {
+      panic("a verified routine is wrong: {e}")
+    }
+
+    counts =
+      "{tally.hands.with_commas()} dealt, {tally.with_duplicates.with_commas()} with duplicates"
+    report.add("{describe(verified.network)}: matches insertion sort on every hand ({counts})\n")
   }
 
-  counts =
-    "{tally.hands.with_commas()} dealt, {tally.with_duplicates.with_commas()} with duplicates"
-  io.write_stdout("{describe(network)}: matches insertion sort on every hand ({counts})\n")
+  io.write_stdout(report)
 }
 
 fn describe(network: Network) -> Text {

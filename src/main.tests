@@ -1,18 +1,22 @@
 // These tests run the real main on a simulated machine.
 import server/scenarios { CommandResult, run_command, write_file }
-import ./helpers { guarded_three, unguarded_three }
+import ./helpers {
+  bundle_of_four, chooser_for, guarded_three, own_four, own_three, own_two, routine_for,
+  unguarded_three,
+}
 
 fn standard_routine(hand_size: network.HandSize) -> Text {
   routine.emit(zero_one.verify(standard.pairwise(hand_size)), "The standard network.")
 }
 
-// The machine starts with three.h, a routine for three tiles, and wrong.h, which lacks its last
-// step.
+// The machine starts with three.h, a routine for three tiles, wrong.h, which lacks its last step,
+// and bundle.h, a bundle for up to four tiles.
 fn with_tool(scene: fn()) {
   scenarios.run(main, autostart: false, () => {
     three = standard_routine(3)
     write_file("three.h", three)
     write_file("wrong.h", three.lines().filter(line => not line.contains("h[1] = t")).join("\n"))
+    write_file("bundle.h", bundle_of_four)
     scene()
   })
 }
@@ -143,8 +147,10 @@ test "a byte-order mark before any input changes nothing" (fragments: List<Fragm
   var input = ""
   for fragment in fragments { input.add(fragment.text) }
   with_tool(() => {
-    expect run_command("sort three.h", input: "\u{feff}{input}")
-      == run_command("sort three.h", input: input)
+    for file in ["three.h", "bundle.h"] {
+      expect run_command("sort {file}", input: "\u{feff}{input}")
+        == run_command("sort {file}", input: input)
+    }
   })
 }
 
@@ -230,5 +236,107 @@ test "trial reports how many hands it compared" with scenarios {
     }
 
     expect run_command("trial three.h --hands -1").exit_code == 2
+  })
+}
+
+test "check reports each routine of a bundle, even one that was replaced" with scenarios {
+  bubble = routine_for(4, [(0, 1), (1, 2), (2, 3), (0, 1), (1, 2), (0, 1)])
+  chooser = chooser_for(4).replace("    default", "\n    // Too many tiles.\n\tdefault")
+  report = """
+    2 tiles, 1 comparator: sorts all 4 hands of zeros and ones
+    3 tiles, 3 comparators: sorts all 8 hands of zeros and ones
+    4 tiles, 6 comparators: sorts all 16 hands of zeros and ones
+
+    """
+
+  with_tool(() => {
+    write_file("b.h", "{own_two}{own_three}// My own routine for four.\n{bubble}{chooser}")
+    expect run_command("check b.h") == CommandResult { stdout: report }
+  })
+}
+
+test "trial deals the full number of hands for each routine of a bundle" with scenarios {
+  report = """
+    2 tiles, 1 comparator: matches insertion sort on every hand (1,000 dealt, 9 with duplicates)
+    3 tiles, 3 comparators: matches insertion sort on every hand (1,000 dealt, 31 with duplicates)
+    4 tiles, 5 comparators: matches insertion sort on every hand (1,000 dealt, 64 with duplicates)
+
+    """
+
+  with_tool(() => {
+    expect run_command("trial bundle.h --hands 1000 --seed 7") == CommandResult { stdout: report }
+  })
+}
+
+test "a bundle whose form is broken is never used" with scenarios {
+  command = each("check", "sort", "trial")
+  (text, message) = each(
+    (
+      own_two + own_three + chooser_for(3).replace("hand_3(h)", "hand_2(h)"),
+      "line 29: expected case 3: sort_hand_3(h); return 1;",
+    ),
+    (
+      own_two + own_four + chooser_for(4),
+      "line 11: expected #ifndef SORTNET_HAND_3, or #ifndef SORTNET_HAND_UP_TO_2",
+    ),
+    (
+      own_three + own_four + chooser_for(4),
+      "line 13: expected nothing after #endif, since a bundle starts with sort_hand_2",
+    ),
+  )
+  with_tool(() => {
+    write_file("b.h", text)
+    expect run_command("{command} b.h", input: "2 1\n") == rejected("b.h: {message}")
+  })
+}
+
+test "a bundle is refused for its form, or else for its smallest wrong routine" with scenarios {
+  command = each("check", "sort", "trial")
+  (wrong_three, wrong_four) = (routine_for(3, [(0, 1), (1, 2)]), routine_for(4, []))
+  (routines, message) = each(
+    (routine_for(2, []) + own_three + own_four, "it doesn't sort the hand 1 0"),
+    (own_two + wrong_three + own_four, "it doesn't sort the hand 1 1 0"),
+    (own_two + wrong_three + wrong_four, "it doesn't sort the hand 1 1 0"),
+    (own_two + own_three + wrong_four, "it doesn't sort the hand 1 0 0 0"),
+    (own_two + wrong_three + chooser_for(3), "line 33: expected nothing after #endif"),
+  )
+  with_tool(() => {
+    write_file("b.h", routines + chooser_for(4))
+    expect run_command("{command} b.h", input: "2 1\n") == rejected("b.h: {message}")
+  })
+}
+
+test "with a bundle, sort takes any mix of sizes" with scenarios {
+  (input, output) = each(
+    (
+      "64 9 33 9\n255 0\n007\n\n255 3 255\n \t\r\n0 18 0 2\n5 4",
+      "9 9 33 64\n0 255\n7\n\n3 255 255\n\n0 0 2 18\n4 5\n",
+    ),
+    ("", ""),
+    ("\n", "\n"),
+    ("2 1\n ", "1 2\n\n"),
+  )
+  with_tool(() => {
+    expect run_command("sort bundle.h", input: input) == CommandResult { stdout: output }
+  })
+}
+
+test "with a bundle, sort stops at too many tiles, or a word that isn't one" with scenarios {
+  line = each("5 4 3 2 1", "256", "1 x", "-1")
+  with_tool(() => {
+    expect run_command("sort bundle.h", input: "2 1\n\n{line}\n3 1\n") == CommandResult {
+      ..rejected("input line 3: expected up to 4 tiles from 0 to 255"),
+      stdout: "1 2\n\n",
+    }
+  })
+}
+
+test "the routine for two tiles takes a blank line only if it has a chooser" with scenarios {
+  with_tool(() => {
+    write_file("two.h", own_two)
+    write_file("b.h", own_two + chooser_for(2))
+    expect run_command("sort b.h", input: "\n7\n") == CommandResult { stdout: "\n7\n" }
+    expect run_command("sort two.h", input: "\n7\n")
+      == rejected("input line 1: expected 2 tiles from 0 to 255")
   })
 }

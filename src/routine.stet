@@ -1,10 +1,11 @@
-// Writes a network as a C function, and reads such a function back.
+// Writes a network as a C function, and reads such a function back. A bundle is a routine for each
+// size from 2 up, and then a chooser, which calls the one for a hand's size.
 //
 // The reader accepts only the exact lines of a routine's form, apart from comments, blank lines and
 // indentation. So a file means the same to it as to a C compiler.
 must only panic explicitly
 
-import ./network { Comparator, HandSize, Network, Wire }
+import ./network { Comparator, HandSize, Network, Wire, max_hand_size }
 import ./zero_one { Verified }
 
 // A file is wholly in one form, with that form's prefix on its macros. The writer always uses an
@@ -12,6 +13,18 @@ import ./zero_one { Verified }
 pub table Form | prefix: Str {
   guarded      | "SORTNET"
   unguarded    | "TILE"
+}
+
+pub const smallest_in_bundle = 2
+
+// What a file holds.
+pub type Contents = single(Network) | bundle(List<Network>)
+
+pub fn Contents.networks(self) -> List<Network> {
+  match self {
+    :single(network) => [network]
+    :bundle(networks) => networks
+  }
 }
 
 pub type Expected =
@@ -24,6 +37,9 @@ pub type Expected =
   | step(Form)
   | guard_end
   | end(Form)
+  | end_of_only_routine
+  | more_after(HandSize)
+  | chooser_line(Text)
 
 fn Expected.description(self) -> Text {
   match self {
@@ -39,6 +55,11 @@ fn Expected.description(self) -> Text {
     :guard_end => guard_end
     :end(:guarded) => "nothing after {guard_end}"
     :end(:unguarded) => "nothing after the closing brace"
+    :end_of_only_routine =>
+      "nothing after {guard_end}, since a bundle starts with sort_hand_{smallest_in_bundle}"
+    :more_after(size) if size < max_hand_size => "{guard_start(size + 1)}, or {chooser_start(size)}"
+    :more_after(size) => chooser_start(size)
+    :chooser_line(line) => line
   }
 }
 
@@ -51,11 +72,11 @@ Malformed is Shown {
 
 // Returns the routine for a network. The remark is one line, which goes in a comment at the top.
 pub fn emit(verified: Verified, remark: Str) -> Text {
-  claim read(result) == verified.network
+  claim read(result) == :single(verified.network)
 
   text = write(verified.network, remark)
   read_back = read(text) catch e { panic("the routine can't be read back: {e}") }
-  if read_back != verified.network { panic("the routine reads back as another network") }
+  if read_back != :single(verified.network) { panic("the routine reads back as another network") }
   text
 }
 
@@ -84,10 +105,72 @@ fn step_line(form: Form, comparator: Comparator) -> Text {
   "\{ unsigned char t = {smaller}; {high} = {larger}; {low} = t; }"
 }
 
-// Returns the network that a routine runs, whether or not it sorts.
-pub fn read(text: Str) -> Network {
+fn chooser_start(size: HandSize) -> Text { "#ifndef SORTNET_HAND_UP_TO_{size}" }
+
+// The lines of the chooser that follow its start.
+fn chooser_lines(size: HandSize) -> List<Text> {
+  var lines: List<Text> = [
+    "#define SORTNET_HAND_UP_TO_{size}",
+    "static inline int sort_hand_up_to_{size}(unsigned char *h, int n) \{",
+    "  switch (n) \{",
+    "    case 0: case 1: return 1;",
+  ]
+  for n in smallest_in_bundle..=size { lines.push("    case {n}: sort_hand_{n}(h); return 1;") }
+  lines + ["    default: return 0;", "  }", "}", guard_end]
+}
+
+// Returns the networks that a routine or a bundle runs, whether or not they sort.
+pub fn read(text: Str) -> Contents {
+  claim if succeeds and result is :bundle(networks) { has_every_size(networks) }
+
   var lines = Lines { all: text.lines() }
   guard_size = read_opening(edit lines)
+  first = read_routine(edit lines, guard_size)
+  following = lines.next() else return :single(first)
+  if guard_size is none { fail lines.malformed(:end(:unguarded)) }
+  if not suggests_bundle(following) { fail lines.malformed(:end(:guarded)) }
+  if first.hand_size != smallest_in_bundle { fail lines.malformed(:end_of_only_routine) }
+  :bundle(read_bundle(edit lines, first, following))
+}
+
+// Any other line after a file's first routine is reported as stray code.
+fn suggests_bundle(line: Str) -> Bool {
+  line.starts_with("#ifndef SORTNET_HAND_") or line == min_macro(:unguarded)
+}
+
+// Reads the rest of a bundle, given its first routine and the line after that.
+fn read_bundle(edit lines: Lines, take first: Network, following: Str) -> List<Network> {
+  require first.hand_size == smallest_in_bundle
+  claim if succeeds { has_every_size(result) }
+
+  var size: HandSize = first.hand_size, networks: List<Network> = [first], line: Str? = following
+  while size < max_hand_size and line == guard_start(size + 1) {
+    invariant size == networks.size + 1 and has_every_size(networks)
+
+    size += 1
+    networks.push(read_routine(edit lines, size))
+    line = lines.next()
+  }
+
+  if line != chooser_start(size) { fail lines.malformed(:more_after(size)) }
+  for indented in chooser_lines(size) {
+    expected = indented.trim()
+    if lines.next() != expected { fail lines.malformed(:chooser_line(expected)) }
+  }
+
+  if lines.next() is not none { fail lines.malformed(:end(:guarded)) }
+  networks
+}
+
+// Reads a routine from its second line on.
+fn read_routine(edit lines: Lines, guard_size: HandSize?) -> Network {
+  claim if succeeds and guard_size is some(size) { result.hand_size == size }
+
+  if guard_size is some(size) {
+    if lines.next() != guard_definition(size) { fail lines.malformed(:guard_definition(size)) }
+    if lines.next() != min_macro(:guarded) { fail lines.malformed(:min_macro(:guarded)) }
+  }
+
   form: Form = if guard_size is none { :unguarded } else { :guarded }
   if lines.next() != max_macro(form) { fail lines.malformed(:max_macro(form)) }
   hand_size = read_signature(lines.next()) else fail lines.malformed(:signature)
@@ -101,19 +184,15 @@ pub fn read(text: Str) -> Network {
   }
 
   if form is :guarded and lines.next() != guard_end { fail lines.malformed(:guard_end) }
-  if lines.next() is not none { fail lines.malformed(:end(form)) }
   Network { hand_size, comparators }
 }
 
-// Reads as far as the definition of the minimum. Returns the size in the guard, if there is one.
+// Reads a file's first line. Returns the size in the guard, if there is one.
 fn read_opening(edit lines: Lines) -> HandSize? {
   first = lines.next()
   if first == min_macro(:unguarded) { return none }
 
-  size = read_guard_start(first) else fail lines.malformed(:start)
-  if lines.next() != guard_definition(size) { fail lines.malformed(:guard_definition(size)) }
-  if lines.next() != min_macro(:guarded) { fail lines.malformed(:min_macro(:guarded)) }
-  size
+  read_guard_start(first) else fail lines.malformed(:start)
 }
 
 fn read_guard_start(line: Str?) -> HandSize? {
@@ -165,4 +244,9 @@ fn Lines.malformed(self, expected: Expected) -> Malformed {
 // can end one early.
 fn is_comment(line: Str) -> Bool {
   line.starts_with("//") and not line.has('\\') and not line.contains("??/") and not line.has('\r')
+}
+
+// There's a network for two tiles, and each of the others is for one tile more.
+pub spec fn has_every_size(networks: [Network]) -> Bool {
+  networks.size >= 1 and every at, network in networks { network.hand_size == at + 2 }
 }

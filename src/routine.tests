@@ -1,4 +1,4 @@
-import ./helpers { guarded_three, network_of, unguarded_three }
+import ./helpers { bundle_of_four, chooser_for, guarded_three, network_of, unguarded_three }
 import ./standard
 
 // Returns a routine for three tiles, and how many lines its guard adds at the top.
@@ -31,15 +31,15 @@ test "a routine is a straight run of minimums and maximums" {
 test "any network reads back as it was written" (hand_size: HandSize, pairs: List<(u8, u8)>) {
   network = network_of(hand_size, pairs)
   text = write(network, "A remark.")
-  expect read(text) == network
-  expect read(text.lines().map(as_unguarded).join("")) == network
+  expect read(text) == :single(network)
+  expect read(text.lines().map(as_unguarded).join("")) == :single(network)
 }
 
 test "comments, indentation and line endings don't matter" {
   (three_tiles, _) = three_tiles_in(each(Form.all))
-  expect read(three_tiles) == standard.pairwise(3)
-  expect read(three_tiles.replace("\n", " \r\n\t// Hello.\r\n\t")) == standard.pairwise(3)
-  expect read(three_tiles.trim()) == standard.pairwise(3)
+  expect read(three_tiles) == :single(standard.pairwise(3))
+  expect read(three_tiles.replace("\n", " \r\n\t// Hello.\r\n\t")) == :single(standard.pairwise(3))
+  expect read(three_tiles.trim()) == :single(standard.pairwise(3))
 }
 
 test "a line that the writer wouldn't make is refused" {
@@ -114,7 +114,7 @@ test "every mixture of the two forms' lines is refused" {
   }
 
   if text == guarded_three or text == unguarded_three {
-    expect read(text) == standard.pairwise(3)
+    expect read(text) == :single(standard.pairwise(3))
   } else {
     expect read(text) fails Malformed { .. }
   }
@@ -124,4 +124,63 @@ test "a step that mixes the two forms is refused" {
   call = each("_MIN(h", "_MAX(h")
   expect_refused(guarded_three.replace("SORTNET{call}", "TILE{call}"), 8, :step(:guarded))
   expect_refused(unguarded_three.replace("TILE{call}", "SORTNET{call}"), 6, :step(:unguarded))
+}
+
+// The standard routines for these sizes, each with a comment as its first line.
+fn routines_for(sizes: [HandSize]) -> Text {
+  sizes.map(size => write(standard.pairwise(size), "A remark.")).join("")
+}
+
+test "a bundle of any size is read, whatever its comments, indentation and line endings" {
+  sizes = List.filled_by(each(1..16), at => HandSize(at + 2))
+  text = routines_for(sizes) + chooser_for(sizes.size + 1)
+  for spaced in [text, text.replace("\n", " \r\n\n\t// Hello.\r\n\t"), text.trim()] {
+    expect read(spaced) == :bundle(sizes.map(standard.pairwise))
+  }
+}
+
+test "a size that's missing, repeated or out of order is refused where it's first seen" {
+  sizes = List.filled_by(each(1..=4), _ => HandSize(each(1..=5)))
+  text = routines_for(sizes) + chooser_for(sizes[sizes.size - 1])
+  var good = 0
+  while sizes.get(good) == good + 2 { good += 1 }
+  if good == sizes.size {
+    expect read(text) == :bundle(sizes.map(standard.pairwise))
+  } else if good == 0 {
+    line_number = routines_for(sizes[..1]).count("\n") + min(sizes.size, 2)
+    expect_refused(text, line_number, :end_of_only_routine)
+  } else {
+    expect_refused(text, routines_for(sizes[..good]).count("\n") + 2, :more_after(sizes[good - 1]))
+  }
+}
+
+test "a bundle has no unguarded routine" {
+  two = routines_for([2])
+  expect_refused(two + unguarded_three + chooser_for(3), 12, :more_after(2))
+  expect_refused(two.lines().map(as_unguarded).join("") + chooser_for(2), 8, :end(:unguarded))
+}
+
+test "several routines are followed by the chooser for the last, and then no code" {
+  expect_refused(routines_for([2, 3]), 23, :more_after(3))
+  expect_refused(routines_for([2, 3]) + chooser_for(each(2, 4)), 23, :more_after(3))
+  expect_refused(bundle_of_four + each("#endif", "int x;", chooser_for(4)), 49, :end(:guarded))
+
+  all = routines_for(List.filled_by(15, at => HandSize(at + 2)))
+  expect_refused(all + "#ifndef SORTNET_HAND_17", all.count("\n") + 1, :more_after(16))
+}
+
+test "stray code after the routine for two tiles isn't taken for a bundle" {
+  expect_refused(routines_for([2]) + each("#endif", "int x;"), 11, :end(:guarded))
+}
+
+test "each line of the chooser has to be there, exactly" {
+  lines = chooser_for(3).lines()
+  at = each(1..lines.size)
+  (start, rest) = (lines[..at].join("\n"), lines[at + 1..].join("\n"))
+  ending = each("", "{lines[at]};\n{rest}", "// \\\n{lines[at]}\n{rest}")
+  expect_refused(
+    "{routines_for([2, 3])}{start}\n{ending}",
+    23 + at,
+    :chooser_line(lines[at].trim()),
+  )
 }
