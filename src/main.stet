@@ -6,7 +6,7 @@ import io
 import system
 import ./hands { Sizes }
 import ./lines
-import ./network { HandSize, Network, TileCount }
+import ./network { HandSize, Network, TileCount, max_hand_size }
 import ./pieces { Pieces, SortedPiece, SpareBuffers, Spares }
 import ./routine
 import ./search { Budget }
@@ -16,11 +16,15 @@ import ./zero_one { Verified }
 
 const max_routine_bytes = 1_048_576
 
+type BundleSize = Int where routine.smallest_in_bundle <= it <= max_hand_size
+
 // Finds short sorting networks for hands of up to 16 tiles, and writes them as C.
 type Command =
   | search(size: HandSize, SearchOptions)  // print the shortest routine that a search finds
-  | check(routine: cli.File)               // run a routine on every hand of zeros and ones
-  | sort(routine: cli.File)                // sort the hands on standard input, one to a line
+  // print a routine for each size from 2 to SIZE, and a function that chooses among them
+  | bundle(size: BundleSize, SearchOptions)
+  | check(routine: cli.File)  // run a routine on every hand of zeros and ones
+  | sort(routine: cli.File)   // sort the hands on standard input, one to a line
   // compare a routine with insertion sort on made-up hands
   | trial(routine: cli.File, TrialOptions)
 
@@ -51,6 +55,22 @@ claim before io.write_stdout(bytes) {
     })
 }
 
+// What `bundle` prints reads back as such a network for each size from 2 to the one on the command
+// line.
+claim before io.write_stdout(bytes) {
+  last cli.read<Command>(_, _, _, _, _) returned command
+    and (command is not :bundle(size, _) or any routine.emit_bundle(_) returned text {
+      bytes == text.bytes
+        and routine.read(text) returns :bundle(networks)
+        and networks.size == size - 1
+        and every at, network in networks {
+          zero_one.passes_every_input(network)
+            and network.hand_size == at + 2
+            and network.comparators.size <= standard.pairwise(network.hand_size).comparators.size
+        }
+    })
+}
+
 // Apart from help, nothing is printed before or after a command.
 claim never uses Stdout except [run, cli.read, cli.report]
 
@@ -72,11 +92,31 @@ fn print_shortest(hand_size: HandSize, options: SearchOptions) {
 
   claim never uses Stdout except [io.write_stdout]
 
-  found = search.search(hand_size, options.budget, options.seed, cores.count())
-  verified = zero_one.verify(found) catch e { panic("the search's winner is wrong: {e}") }
-  summary = "{describe(verified.network)}: the shortest found with seed {options.seed} and budget {options.budget}"
+  verified = find_shortest(hand_size, options)
+  summary = summarize(verified.network, options)
   io.write_stdout(routine.emit(verified, "{summary}."))
   io.print_error(summary)
+}
+
+fn print_bundle(size: BundleSize, options: SearchOptions) {
+  var routines = List<(Verified, Text)>()
+  for hand_size in routine.smallest_in_bundle..size + 1 {
+    verified = find_shortest(hand_size, options)
+    remark = "{summarize(verified.network, options)}."
+    routines.push((verified, remark))
+  }
+
+  io.write_stdout(routine.emit_bundle(routines))
+  for (verified, _) in routines { io.print_error(summarize(verified.network, options)) }
+}
+
+fn find_shortest(hand_size: HandSize, options: SearchOptions) -> Verified {
+  found = search.search(hand_size, options.budget, options.seed, cores.count())
+  zero_one.verify(found) catch e { panic("the search's winner is wrong: {e}") }
+}
+
+fn summarize(network: Network, options: SearchOptions) -> Text {
+  "{describe(network)}: the shortest found with seed {options.seed} and budget {options.budget}"
 }
 
 // Every command that uses a routine checks it first, since its file may have been edited.
@@ -219,21 +259,28 @@ fn run(command: Command) {
   // A command that names a routine succeeds only if that routine has passed.
   claim if succeeds {
     match command {
-      :search(_, _) => true
+      :search(_, _) | :bundle(_, _) => true
       :check(file) | :sort(file) | :trial(file, _) => load(file) returned _
     }
   }
 
   match command {
     :search(hand_size, options) => print_shortest(hand_size, options)
+    :bundle(size, options) => print_bundle(size, options)
     :check(file) => check(file)
     :sort(file) => sort(file)
     :trial(file, options) => run_trial(file, options)
   }
 }
 
+// std/cli gives the range only for a size that fits in an Int.
+fn with_bundle_range(take e: cli.Error) -> cli.Error {
+  is_bundle_size = e.command == "bundle" and "{e.name}" == "SIZE"
+  if is_bundle_size { cli.invalid("sortnet", "SIZE must be 2 to 16") } else { e }
+}
+
 fn main() -> u8 {
-  command = cli.read<Command>("sortnet") catch e { return cli.report(e) }
+  command = cli.read<Command>("sortnet") catch e { return cli.report(with_bundle_range(e)) }
   run(command) catch e {
     return match e {
       Rejected(rejected) => io.report(1, "sortnet: {system.unquoted_line(rejected.message)}")

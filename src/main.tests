@@ -221,8 +221,9 @@ test "a hand of one tile needs no steps" with scenarios {
 
 test "a wrong command line prints no routine" with scenarios {
   arguments = each("", "0", "17", "x", "4 --budget -1", "4 --seed -1", "4 --budget 1e99")
+  command = each("search", "bundle")
   with_tool(() => {
-    result = run_command("search {arguments}")
+    result = run_command("{command} {arguments}")
     expect result.exit_code == 2 and result.stdout == ""
   })
 }
@@ -338,5 +339,46 @@ test "the routine for two tiles takes a blank line only if it has a chooser" wit
     expect run_command("sort b.h", input: "\n7\n") == CommandResult { stdout: "\n7\n" }
     expect run_command("sort two.h", input: "\n7\n")
       == rejected("input line 1: expected 2 tiles from 0 to 255")
+  })
+}
+
+test "bundle prints each routine, and then the chooser" with scenarios {
+  two = "2 tiles, 1 comparator: the shortest found with seed 7 and budget 500"
+  three = "3 tiles, 3 comparators: the shortest found with seed 7 and budget 500"
+  with_tool(() => {
+    expect run_command("bundle 3 --budget 500 --seed 7") == CommandResult {
+      stdout: "// {two}.\n{own_two}// {three}.\n{own_three}{chooser_for(3)}",
+      stderr: "{two}\n{three}\n",
+    }
+  })
+}
+
+test "a bundle has exactly what search prints for each size" with scenarios {
+  size = each(2, 16)
+  with_tool(() => {
+    var stdout = "", stderr = ""
+    for hand_size in 2..=size {
+      found = run_command("search {hand_size} --budget 300 --seed 4")
+      stdout.add("{found.stdout}\n")
+      stderr.add(found.stderr)
+    }
+
+    expect run_command("bundle {size} --budget 300 --seed 4")
+      == CommandResult { stdout: stdout + chooser_for(size), stderr }
+  })
+}
+
+test "any other size of bundle is told the range" with scenarios {
+  size = each("1", "0", "17", "-2", "2.5", "x", "99999999999999999999")
+  with_tool(() => {
+    expect run_command("bundle {size}")
+      == CommandResult { exit_code: 2, stderr: "sortnet: SIZE must be 2 to 16 (see --help)\n" }
+  })
+}
+
+test "bundle refuses a wrong option as search does" with scenarios {
+  option = each("--budget -1", "--seed x", "--hands 5")
+  with_tool(() => {
+    expect run_command("bundle 4 {option}") == run_command("search 4 {option}")
   })
 }

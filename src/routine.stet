@@ -75,9 +75,29 @@ pub fn emit(verified: Verified, remark: Str) -> Text {
   claim read(result) == :single(verified.network)
 
   text = write(verified.network, remark)
-  read_back = read(text) catch e { panic("the routine can't be read back: {e}") }
-  if read_back != :single(verified.network) { panic("the routine reads back as another network") }
+  confirm(text, :single(verified.network))
   text
+}
+
+// Returns the bundle for these networks, which are for each size from 2 up, each with its remark.
+pub fn emit_bundle(routines: [(Verified, Text)]) -> Text {
+  claim read(result) returns :bundle(networks)
+    and networks.size == routines.size
+    and every at, network in networks { network == routines[at].0.network }
+
+  var text = ""
+  for (verified, remark) in routines { text.add("{write(verified.network, remark)}\n") }
+  size = HandSize(routines.size + 1)
+  text.add("{chooser_start(size)}\n{chooser_lines(size).join("\n")}\n")
+  confirm(text, :bundle(routines.map(((verified, _)) => verified.network)))
+  text
+}
+
+fn confirm(text: Str, contents: Contents) {
+  claim read(text) == contents
+
+  read_back = read(text) catch e { panic("the routine can't be read back: {e}") }
+  if read_back != contents { panic("the routine reads back as another network") }
 }
 
 fn write(network: Network, remark: Str) -> Text {
