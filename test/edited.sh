@@ -1,6 +1,6 @@
 #!/bin/sh
-# Edits each line of a routine, in both forms, in ways that C might read differently from this tool.
-# Whatever `check` still passes has to compile, and sort.
+# Edits each line of a routine, in both forms, and of a bundle, in ways that C might read differently
+# from this tool. Whatever `check` still passes has to compile, and sort.
 set -eu
 
 if ! command -v cc > /dev/null; then
@@ -15,7 +15,17 @@ int main(void) {
   for (int n = 0; n < 8; n++) {
     unsigned char hand[3] = {n & 1, n >> 1 & 1, n >> 2};
     int ones = hand[0] + hand[1] + hand[2];
+#ifdef IS_bundle
+    if (sort_hand_up_to_3(0, 0) != 1 || sort_hand_up_to_3(0, 1) != 1) return 1;
+    if (sort_hand_up_to_3(0, -1) != 0 || sort_hand_up_to_3(0, 4) != 0) return 1;
+    if (sort_hand_up_to_3(hand, 2) != 1 || hand[0] > hand[1] || hand[2] != n >> 2) return 1;
+    if (hand[0] + hand[1] + hand[2] != ones) return 1;
+    hand[0] = n & 1;
+    hand[1] = n >> 1 & 1;
+    if (sort_hand_up_to_3(hand, 3) != 1) return 1;
+#else
     sort_hand_3(hand);
+#endif
     for (int i = 0; i < 3; i++) if (hand[i] != (i >= 3 - ones)) return 1;
   }
   return 0;
@@ -29,7 +39,7 @@ try_edit() {
   "$PROGRAM" check edited.h > /dev/null 2>&1 || code=$?
   if [ $code = 1 ]; then return; fi
 
-  if [ $code != 0 ] || ! cc -std=c99 zero_one.c -o zero_one || ! ./zero_one; then
+  if [ $code != 0 ] || ! cc -std=c99 -DIS_$form zero_one.c -o zero_one || ! ./zero_one; then
     echo "check exits with $code for:"
     cat -v edited.h
     exit 1
@@ -39,8 +49,9 @@ try_edit() {
 
 "$PROGRAM" search 3 --budget 0 > guarded.h
 sed '/SORTNET_HAND/d; /^#endif/d; s/SORTNET_/TILE_/g' guarded.h > unguarded.h
+"$PROGRAM" bundle 3 --budget 0 > bundle.h
 
-for form in guarded unguarded; do
+for form in guarded unguarded bundle; do
   for line in $(seq 1 "$(wc -l < $form.h)"); do
     passed=0
     try_edit ''

@@ -1,5 +1,5 @@
 #!/bin/sh
-# Includes routines in a simulator's source, which has to compile without a warning, and sort.
+# Includes routines and bundles in a simulator, which has to compile without a warning, and sort.
 set -eu
 
 if ! command -v cc > /dev/null || ! command -v c++ > /dev/null; then
@@ -11,6 +11,12 @@ for size in $(seq 1 16); do
   "$PROGRAM" search "$size" --budget 1000 > "$size.h" 2> /dev/null
   echo "#include \"$size.h\""
 done > all.c
+
+for size in $(seq 2 16); do
+  "$PROGRAM" bundle "$size" --budget 500 --seed "$size" > "up_to_$size.h" 2> /dev/null
+  echo "#include \"up_to_$size.h\""
+done > bundles.c
+cat bundles.c >> all.c
 
 # This simulator includes a routine twice, and has constants of its own for the range of a tile.
 cat > twice.c <<'END'
@@ -34,15 +40,23 @@ cc -std=c99 -Wall -Wextra -pedantic -Werror twice.c -o twice
 {
   cat all.c
   grep -hv '^//' ./*.h | grep -oE '[A-Za-z_][A-Za-z_0-9]*' | sort -u \
-    | grep -vxE 'static|inline|void|unsigned|char|(SORTNET_|sort_hand_).*' \
+    | grep -vxE 'static|inline|void|unsigned|char|int|switch|case|default|return|(SORTNET_|sort_hand_).*' \
     | sed 's/.*/struct & { int own; } &;/'
 } > names.c
 
 # Prints a simulator that includes routines drawn at random, and sorts a hand with each of them.
+# The second argument is the chance of a bundle before each routine.
 draw_simulator() {
-  awk -v count="$1" 'BEGIN {
+  awk -v count="$1" -v chance="$2" 'BEGIN {
     srand(count)
-    for (n = 0; n < count; n++) printf "#include \"%d.h\"\n", sizes[n] = 1 + int(rand() * 16)
+    for (n = 0; n < count; n++) {
+      if (chance && rand() < chance) {
+        printf "#include \"up_to_%d.h\"\n", most = 2 + int(rand() * 15)
+        chosen[n] = int(rand() * (most + 1))
+        printf "static void choose_%d(unsigned char *h) { sort_hand_up_to_%d(h, %d); }\n", n, most, chosen[n]
+      }
+      printf "#include \"%d.h\"\n", sizes[n] = 1 + int(rand() * 16)
+    }
     print "static int sorts(void (*sort)(unsigned char *), int size) {"
     print "  unsigned char hand[16];"
     print "  for (int i = 0; i < size; i++) hand[i] = size - 1 - i;"
@@ -52,12 +66,15 @@ draw_simulator() {
     print "}"
     print "int main(void) {"
     for (n = 0; n < count; n++) printf "  if (!sorts(sort_hand_%d, %d)) return 1;\n", sizes[n], sizes[n]
+    for (n in chosen) printf "  if (!sorts(choose_%d, %d)) return 1;\n", n, chosen[n]
     print "}"
   }'
 }
 
 : > empty.c
 for compiler in 'cc -std=c99' 'c++ -x c++'; do
+  $compiler -O2 -Wall -Wextra -pedantic -Werror -c bundles.c
+
   # The routine for one tile has no steps, so it doesn't use its parameter.
   compile="$compiler -Wall -Wextra -Wno-unused-parameter -pedantic -Werror"
 
@@ -70,8 +87,10 @@ for compiler in 'cc -std=c99' 'c++ -x c++'; do
   $compile -fsyntax-only names.c
 
   for count in 1 2 3 5 8 13 21 34 55 144; do
-    draw_simulator $count > drawn.c
-    $compile drawn.c -o drawn
-    ./drawn
+    for chance in 0 0.6; do
+      draw_simulator $count $chance > drawn.c
+      $compile drawn.c -o drawn
+      ./drawn
+    done
   done
 done

@@ -60,6 +60,20 @@ for size in $(seq 1 16); do
   done
 done
 
+# A bundle sorts hands of all those sizes, and of no tiles, taken in turn.
+same 0 /dev/null bundle 16 --budget 1234
+cp output bundle.h
+for size in $(seq 0 16); do deal "$size" | head -n 2000 > "$size.hands"; done
+paste -d '\n' ./*.hands > mixed
+same 0 mixed sort bundle.h
+test "$(wc -l < output)" -eq 34000
+
+for slip in 256 1000 -1 "$(seq -s ' ' 1 17)"; do
+  { head -n 100 mixed; echo "$slip"; head -n 100 mixed; } > damaged
+  same 1 damaged sort bundle.h
+  test "$(wc -l < output)" -eq 100
+done
+
 # One core has enough walks here to fill every seat of its team.
 export STET_CORES=1
 same 0 /dev/null search 13 --budget 850000 --seed 9

@@ -81,7 +81,7 @@ test "$(cat code errors)" = 141
 
 # Output that's lost is reported, with the exit code for a file that can't be written.
 if [ -w /dev/full ]; then
-  for command in 'search 4' 'check 1.h' 'sort 1.h' 'trial 1.h'; do
+  for command in 'search 4' 'bundle 4' 'check 1.h' 'sort 1.h' 'trial 1.h'; do
     code=0
     echo 7 | "$PROGRAM" $command > /dev/full || code=$?
     test $code = 2
