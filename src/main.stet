@@ -49,9 +49,7 @@ claim before io.write_stdout(bytes) {
     and (command is not :search(hand_size, _) or any routine.emit(_, _) returned text {
       bytes == text.bytes
         and routine.read(text) returns :single(network)
-        and zero_one.passes_every_input(network)
-        and network.hand_size == hand_size
-        and network.comparators.size <= standard.pairwise(hand_size).comparators.size
+        and is_answer_for(network, hand_size)
     })
 }
 
@@ -63,12 +61,14 @@ claim before io.write_stdout(bytes) {
       bytes == text.bytes
         and routine.read(text) returns :bundle(networks)
         and networks.size == size - 1
-        and every at, network in networks {
-          zero_one.passes_every_input(network)
-            and network.hand_size == at + 2
-            and network.comparators.size <= standard.pairwise(network.hand_size).comparators.size
-        }
+        and every at, network in networks { is_answer_for(network, at + 2) }
     })
+}
+
+spec fn is_answer_for(network: Network, hand_size: Int) -> Bool {
+  zero_one.passes_every_input(network)
+    and network.hand_size == hand_size
+    and network.comparators.size <= standard.pairwise(network.hand_size).comparators.size
 }
 
 // Apart from help, nothing is printed before or after a command.
@@ -101,6 +101,9 @@ fn print_shortest(hand_size: HandSize, options: SearchOptions) {
 fn print_bundle(size: BundleSize, options: SearchOptions) {
   var routines = List<(Verified, Text)>()
   for hand_size in routine.smallest_in_bundle..size + 1 {
+    invariant routines.size == hand_size - 2
+    invariant every at, found in routines { is_answer_for(found.0.network, at + 2) }
+
     verified = find_shortest(hand_size, options)
     remark = "{summarize(verified.network, options)}."
     routines.push((verified, remark))
@@ -111,6 +114,8 @@ fn print_bundle(size: BundleSize, options: SearchOptions) {
 }
 
 fn find_shortest(hand_size: HandSize, options: SearchOptions) -> Verified {
+  claim is_answer_for(result.network, hand_size)
+
   found = search.search(hand_size, options.budget, options.seed, cores.count())
   zero_one.verify(found) catch e { panic("the search's winner is wrong: {e}") }
 }

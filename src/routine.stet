@@ -20,7 +20,7 @@ pub const smallest_in_bundle = 2
 // What a file holds.
 pub type Contents = single(Network) | bundle(List<Network>)
 
-pub fn Contents.networks(self) -> List<Network> {
+pub spec fn Contents.networks(self) -> List<Network> {
   match self {
     :single(network) => [network]
     :bundle(networks) => networks
@@ -81,6 +81,7 @@ pub fn emit(verified: Verified, remark: Str) -> Text {
 
 // Returns the bundle for these networks, which are for each size from 2 up, each with its remark.
 pub fn emit_bundle(routines: [(Verified, Text)]) -> Text {
+  require 1 <= routines.size < max_hand_size
   claim read(result) returns :bundle(networks)
     and networks.size == routines.size
     and every at, network in networks { network == routines[at].0.network }
