@@ -17,6 +17,7 @@ pub fn parse(line: [u8], edit hand: [Tile]) -> Size? {
 
   var count = 0
   for word in line.words() {
+    // The first `count` words are tiles, and are in the hand.
     invariant count <= line.word_list().size and _rest.remaining() == line.word_list()[count..]
     invariant every i in 0..count {
       is_tile(line.word_list()[i]) and hand[i] == tile_of(line.word_list()[i])

@@ -166,6 +166,7 @@ fn read_bundle(edit lines: Lines, take first: Network, following: Str) -> List<N
 
   var size: HandSize = first.hand_size, networks: List<Network> = [first], line: Str? = following
   while size < max_hand_size and line == guard_start(size + 1) {
+    // So far there's a routine for each size from 2 to `size`.
     invariant size == networks.size + 1 and has_every_size(networks)
 
     size += 1

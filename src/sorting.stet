@@ -42,17 +42,12 @@ pub proof fn padding_stays_behind(
 
   spec own = hand_in(dealt, column, count)
   spec pads = hand_in(dealt, column, size)[count..]
-  prove hand_in(dealt, column, size) == own + pads
   sorted_with_padding(own, pads)
-  prove hand_in(hands, column, count) == hand_in(hands, column, size)[..count]
 }
 
 proof fn sorted_with_padding(own: [Tile], pads: [Tile]) {
   require own.size + pads.size <= max_hand_size, every tile in pads { tile == padding }
   claim (own + pads).sorted() == own.sorted() + pads
-
-  prove is_permutation(own.sorted() + pads, own + pads)
-  prove (own.sorted() + pads).is_sorted()
 }
 
 // What the plain version makes of a hand, which ties a network's meaning to the sorted hand.
