@@ -280,7 +280,7 @@ fn run(command: Command) {
 
 // std/cli gives the range only for a size that fits in an Int.
 fn with_bundle_range(take e: cli.Error) -> cli.Error {
-  is_bundle_size = e.command == "bundle" and "{e.name}" == "SIZE"
+  is_bundle_size = e.command == "bundle" and "{e.name}" == "SIZE" and e.reason is not :too_many
   if is_bundle_size { cli.invalid("sortnet", "SIZE must be 2 to 16") } else { e }
 }
 

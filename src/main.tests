@@ -376,8 +376,8 @@ test "any other size of bundle is told the range" with scenarios {
   })
 }
 
-test "bundle refuses a wrong option as search does" with scenarios {
-  option = each("--budget -1", "--seed x", "--hands 5")
+test "bundle refuses a wrong option or a second size as search does" with scenarios {
+  option = each("--budget -1", "--seed x", "--hands 5", "5")
   with_tool(() => {
     expect run_command("bundle 4 {option}") == run_command("search 4 {option}")
   })
