@@ -1,7 +1,13 @@
 # Notes
 
 ## Open questions
-None.
+- Should the chooser's parameter `n` have a name that's set aside for routines? A simulator that
+  has already defined a macro `n` can include a routine, but not a bundle, and one with a global `n`
+  gets a warning under `-Wshadow`. A routine's `h` and `t` clash in the same way. The form that was
+  asked for has `n`, so that's what is printed.
+- Does "no warning" cover calling a chooser on an array that's shorter than the bundle's size?
+  Including the bundle is quiet, but `gcc -O2 -Wall` may warn at such a call about the cases that
+  wouldn't fit. The form is as it was asked for, and a bundle of the array's own size avoids that.
 
 ## Rules that must always hold
 1. No routine is emitted until it has put every hand of zeros and ones in order, and no part of a

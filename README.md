@@ -50,14 +50,44 @@ routine defines only names that begin with `SORTNET_` or `sort_hand_`.
 guard and calls its macros `TILE_MIN` and `TILE_MAX`. A file has to be wholly in one form. A
 simulator can include an unguarded routine only once, and not beside another for the same size.
 
+## Bundles
+For hands that grow and shrink, `bundle SIZE` takes a size from 2 to 16, and the options of `search`.
+It prints what `search` would for each size from 2 to SIZE, and then a chooser:
+
+    $ tmp/sortnet bundle 3 > tmp/hands.h
+    2 tiles, 1 comparator: the shortest found with seed 1 and budget 1000000
+    3 tiles, 3 comparators: the shortest found with seed 1 and budget 1000000
+
+    $ tail -n 11 tmp/hands.h
+    #ifndef SORTNET_HAND_UP_TO_3
+    #define SORTNET_HAND_UP_TO_3
+    static inline int sort_hand_up_to_3(unsigned char *h, int n) {
+      switch (n) {
+        case 0: case 1: return 1;
+        case 2: sort_hand_2(h); return 1;
+        case 3: sort_hand_3(h); return 1;
+        default: return 0;
+      }
+    }
+    #endif
+
+Bundles and guarded routines can be included together, in any order and any number of times. You
+may replace a routine in a bundle with any guarded one of that size that sorts.
+
+`check` and `trial` print a line for each routine of a bundle. `sort` takes lines of 0 to SIZE tiles
+in any mix, and prints an empty line for a hand with no tiles. All three refuse a bundle whose form
+is broken, or that has any routine that doesn't sort.
+
 ## Limits
 - Routines are written only in C, which also compiles as C++. The one for a single tile has no
   steps, so `-Wextra` warns that its parameter is unused.
+- A simulator can't have defined a macro `h` or `t` where it includes a routine, nor `n` where it
+  includes a bundle. GCC may warn about a call of a chooser on an array of fewer than SIZE tiles.
 - "Branch-free" is promised of a routine's text, and of an optimized build for a processor with
   conditional moves. Another build may turn a minimum into a branch, as g++ does at -O0.
-- A routine's file may have at most 1,048,576 bytes. `check`, `sort` and `trial` refuse a longer one
-  with exit code 1, using a few megabytes, even if it's a pipe that never ends. A file within the
-  limit takes up to about 20 MB, if it has a million blank lines.
+- The file of a routine or a bundle may have at most 1,048,576 bytes. `check`, `sort` and `trial`
+  refuse a longer one with exit code 1, using a few megabytes, even if it's a pipe that never ends.
+  A file within the limit takes up to about 20 MB, if it has a million blank lines.
 - A line of hands has no largest size, so `sort` may use memory in step with its longest line.
 
 ## The search
@@ -80,12 +110,16 @@ usually comes within one. Up to 8 tiles, the standard network can't be beaten.
 | A search of 10 million candidates, for 13 to 16 tiles | 0.3 to 0.4 s | up to 4.2 MB |
 | A trial of 50 million 14-tile hands | 0.16 s | 2 MB |
 | A sort of 10 million 14-tile hands (400 MB), from a file to a file | 0.11 s | 4.5 MB |
+| A bundle for up to 16 tiles, with the default budget | 1 s | 4.7 MB |
+| A sort of 10 million hands of 0 to 16 tiles (230 MB) with it | 0.12 s | 4.5 MB |
 
 Without AVX-512, the answers are the same, and take up to about twice as long.
 
 - `search` runs up to sixteen independent walks in step on each core (src/team.stet). A candidate
   with more misplaced wires than its mends could fix is dropped without trying them.
 - `trial` and `sort` put 64 hands through the network at once (src/columns.stet).
+- With a bundle, `sort` pads each hand with tiles of 255, runs only the largest routine, and prints
+  as many tiles as the hand had. `check` and `trial` run every routine.
 - `sort` shares its input among the cores in pieces, and reads a usual line in one step. A line of
   over 64 bytes, or with a tile of over three digits, is read in a slower way.
 
@@ -98,8 +132,9 @@ numbers that it uses. A change to the search has to be made in src/plain.tests t
 - A network that passes, run by this tool, orders every hand of bytes exactly as insertion sort
   does, and keeps every tile, including duplicates. That's proved of the code that runs 64 hands at
   once, and of the insertion sort that `trial` compares it with.
-- `check`, `sort` and `trial` run a routine, or succeed, only once the network that was read from
-  its file has passed. Reading a routine's text, and the exit code for a failure, are only tested.
+- `check`, `sort` and `trial` run a routine, or succeed, only once every network that was read from
+  its file has passed. From a bundle, that's one for each size from 2 to the largest. Reading the
+  text of a routine or a chooser, and the exit code for a failure, are only tested.
 - Every read of a named file is given the limit of 1,048,576 bytes. The message for a longer one,
   and the memory that refusing it takes, are only tested.
 
@@ -113,12 +148,19 @@ numbers that it uses. A change to the search has to be made in src/plain.tests t
 - The formula that divides the walks into shares for the cores leaves none out and takes none twice.
   That any number of cores then gives the same network is only tested.
 
+**`bundle`**
+- Whatever it prints reads back as a bundle with a network for each size from 2 to the one on the
+  command line. Each has passed the check, and is no longer than the standard one. As with `search`,
+  reading back and passing are checked on every call. If it succeeds, it has printed exactly one
+  bundle. That it does succeed, and that its routines are the ones `search` prints, are only tested.
+
 **`sort`** cuts its input into pieces, and the proofs are about one piece at a time.
 - Cutting a piece loses no byte and splits no line, wherever the reads end. It changes only a
   byte-order mark at the start, and adds a newline to a last line that lacks one.
 - All that `sort` prints is sorted pieces. For each line of a piece, up to the first that isn't a
   hand, it prints one line with just that line's tiles, in order. That covers the fast reader, the
-  slow one and the printer, from the bytes that were read to the bytes that are written.
+  slow one and the printer, from the bytes that were read to the bytes that are written. It holds
+  for any mix of sizes with a bundle, so padding is never printed or mistaken for a tile.
 - A piece is cut short only at a line that isn't a hand, and printing it then ends in a failure.
   That line is reported only once the hands before it have been written.
 - The sorted lines overwrite the piece, and never overtake what's still to be read. Sorting a piece
@@ -126,7 +168,7 @@ numbers that it uses. A change to the search has to be made in src/plain.tests t
 
 ## What's checked at run time
 - The search's winner is put through the zero-one check.
-- Before a routine is printed, it's read back, and has to give the network that was checked.
+- Before a routine or a bundle is printed, it's read back, and has to give what was checked.
 
 If either ever failed, the program would panic and print no routine. Some indexes and conversions
 are also checked as they run, such as those in the search.
@@ -134,10 +176,13 @@ are also checked as they run, such as those in the search.
 ## What's only tested
 - That the text means the same to a C compiler as to this tool. Routines of every size are compiled
   and compared with insertion sort, and their optimized machine code is searched for branches.
-- That an edited routine that `check` passes still sorts when it's compiled. test/edited.sh tries
-  about a thousand edits, in both forms.
-- That routines fit into a simulator. test/included.sh includes random mixes of them from C and C++,
-  and looks at the names that they define.
+- That a compiled chooser sorts the first n tiles, touches no others, and refuses any other n.
+  test/chooser.sh tries every size, with each hand next to memory that can't be read or written.
+- That an edited routine or bundle that `check` passes still sorts when it's compiled.
+  test/edited.sh tries about 2,500 edits, of both forms of routine and of a bundle.
+- That routines and bundles fit into a simulator. test/included.sh includes random mixes of them
+  from C and C++, and looks at the names that they define.
+- That ten million hands of mixed sizes take seconds, and a few megabytes (test/bundled.sh).
 - The search: that it takes the plain version's steps, that its winner sorts, that a seed repeats on
   any number of cores, that a larger budget never does worse, and how short and fast its results
   are. Also that the standard network sorts, and is as short as Batcher's.
