@@ -109,7 +109,13 @@ fn print_bundle(size: BundleSize, options: SearchOptions) {
     routines.push((verified, remark))
   }
 
-  io.write_stdout(routine.emit_bundle(routines))
+  text = routine.emit_bundle(routines)
+
+  // The text has the networks that were found. Without this step, main's proof is much slower.
+  prove routine.read(text) returns :bundle(networks)
+    and networks.size == size - 1
+    and every at, network in networks { is_answer_for(network, at + 2) }
+  io.write_stdout(text)
   for (verified, _) in routines { io.print_error(summarize(verified.network, options)) }
 }
 
