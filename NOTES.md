@@ -1,13 +1,10 @@
 # Notes
 
 ## Open questions
-- Should the chooser's parameter `n` have a name that's set aside for routines? A simulator that
-  has already defined a macro `n` can include a routine, but not a bundle, and one with a global `n`
-  gets a warning under `-Wshadow`. A routine's `h` and `t` clash in the same way. The form that was
-  asked for has `n`, so that's what is printed.
-- Does "no warning" cover calling a chooser on an array that's shorter than the bundle's size?
-  Including the bundle is quiet, but `gcc -O2 -Wall` may warn at such a call about the cases that
-  wouldn't fit. The form is as it was asked for, and a bundle of the array's own size avoids that.
+- Is refusing right for the few notes that can't be printed as typed? They're listed under "Other
+  rules". A note is meant to be free text, but these would break rule 2, 8 or 14, and escaping or
+  shortening one would change the text. The likeliest is a Windows folder, `C:\sims\`, which is
+  accepted without its last backslash, or with a full stop after it.
 
 ## Rules that must always hold
 1. No routine is emitted until it has put every hand of zeros and ones in order, and no part of a
@@ -34,16 +31,27 @@
 12. With a bundle, `sort` prints each hand's own tiles, in order, on that hand's own line, whatever
     the sizes of the hands around it.
 13. A bundle is never used if any of its routines doesn't sort, even one that my input doesn't need.
+14. A note adds only its own line to each routine. With those lines taken out, what's printed is
+    byte for byte what the same command prints without the note.
 
 ## Other rules
 - A hand size of 0 is refused. A size of 1 gives a function with no steps.
 - A budget of 0 gives the standard network. A candidate counts against the budget whether it's kept
   or dropped, and the whole budget is spent even where nothing shorter exists.
 - Shorter means fewer comparators. The number of layers isn't considered.
+- A note is refused, with exit code 2 and nothing on standard output, if:
+  - it has a line feed or a carriage return, which would make the rest of it code (rules 2 and 14).
+  - it ends in a backslash or `??/`, even with space after that, which would pull the include guard
+    into the comment (rules 2 and 8).
+  - it leaves a Unicode text-direction control open, such as U+202A, which GCC warns of (rule 8).
+  - it isn't UTF-8, or it makes the output longer than a routine's file may be, so that the output
+    couldn't be read back (rule 2). The length is known only after the search.
+- The argument after `--note` is the note, even if it starts with a dash. A note of only spaces isn't
+  empty, so it gets its line. Of two notes, the last is used, as with any option.
 - A routine that's read back may differ from its form only in its steps, `//` comments on lines of
   their own, blank lines and the space around lines. Each step names the lower position first. A
-  comment with a backslash, `??/` or a carriage return inside it is refused, since C could read it
-  differently.
+  comment is refused if it has a carriage return inside it, or ends in a backslash or `??/`, even
+  with space or NUL bytes after that, since C could read it differently.
 - A routine is refused, at the first line that doesn't fit, if it mixes the two forms, if its
   guard's two lines and its function don't have the same size, if its guard has no `#endif`, or if
   code follows that. A line that's missing at the end has the number after the file's last line.
