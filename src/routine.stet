@@ -5,6 +5,7 @@
 // indentation. So a file means the same to it as to a C compiler.
 must only panic explicitly
 
+import ./comments
 import ./network { Comparator, HandSize, Network, Wire, max_hand_size }
 import ./zero_one { Verified }
 
@@ -262,10 +263,10 @@ fn Lines.malformed(self, expected: Expected) -> Malformed {
   Malformed { line_number: @line_number, expected }
 }
 
-// In C, a backslash or its trigraph can stretch a comment over the next line, and a carriage return
-// can end one early.
 fn is_comment(line: Str) -> Bool {
-  line.starts_with("//") and not line.has('\\') and not line.contains("??/") and not line.has('\r')
+  line.starts_with("//")
+    and not comments.has_line_break(line)
+    and not comments.joins_next_line(line)
 }
 
 // There's a network for two tiles, and each of the others is for one tile more.

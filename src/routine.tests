@@ -75,7 +75,18 @@ test "a comment that C would read differently is refused" {
   form = each(Form.all)
   (three_tiles, added) = three_tiles_in(form)
   comment = each("// a \\", "// a ??/", "// a\rreturn;")
-  expect_refused(three_tiles.replace("*h) \{\n", "*h) \{\n{comment}\n"), added + 6, :step(form))
+  space = each("", " ", "\t", "\r", "\u{b}", "\u{c}", "\u{0}", " \t\u{c}\u{0}\u{b}")
+  expect_refused(
+    three_tiles.replace("*h) \{\n", "*h) \{\n{comment}{space}\n"),
+    added + 6,
+    :step(form),
+  )
+}
+
+test "a comment may have a backslash or its trigraph before its end" {
+  (three_tiles, _) = three_tiles_in(each(Form.all))
+  comment = each(`// C:\sims\club`, `// a \ .`, "// what??/why")
+  expect read(three_tiles.replace("\n", "\n{comment}\n")) == :single(standard.pairwise(3))
 }
 
 test "a guard's two lines and its function have the same size" {

@@ -58,6 +58,7 @@ for form in guarded unguarded bundle; do
     try_edit 'print; print'
     try_edit 'getline following; print following; print'
     for escaped in '//' '// \\' '// \\ ' '// ??/' '// /*' '// \r#if 0' '/*' '\r' '\f' '\v' \
+        '// \\.' '// ??/.' '// \\\v' '// \\\f' '// ??/\t' '// \\\0302\0240' \
         '\0357\0273\0277' '#endif' '#define SORTNET_HAND_3' 'return;'; do
       text=$(printf '%b' "$escaped")
       try_edit 'print text; print' "$text"
