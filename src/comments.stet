@@ -4,6 +4,30 @@ must only panic explicitly
 // GCC ignores these between a backslash and the end of its line.
 const ignored_at_line_end = ascii_set(" \t\u{b}\u{c}\u{0}")
 
+// The user's own text, for a comment in each routine. It may be empty.
+pub type Note { pub readonly text: Text }
+  claim not @text.has('\n') and not @text.has('\r') and not joins_next_line(@text)
+
+pub table BadNote | reason: LogLine {
+  not_utf8        | "isn't UTF-8, so the routine couldn't be read back"
+  line_break      | "has a line break, which would end its comment"
+  joins_next_line | "ends in a backslash or ??/, so C would join the next line to its comment"
+}
+
+// A note is kept exactly, or else refused.
+pub fn Note.new(typed: [u8]) -> Note {
+  claim if succeeds { result.text.bytes == typed }
+
+  text = typed.utf8() else fail BadNote.not_utf8
+  if has_line_break(text) { fail BadNote.line_break }
+  if joins_next_line(text) { fail BadNote.joins_next_line }
+  Note { text }
+}
+
+pub fn Note.line(self) -> Text {
+  if @text.is_empty() { "" } else { "// {@text}\n" }
+}
+
 // In C, even a carriage return by itself ends a comment.
 pub fn has_line_break(text: Str) -> Bool { text.has('\n') or text.has('\r') }
 

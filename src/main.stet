@@ -4,6 +4,7 @@ import cli
 import cores
 import io
 import system
+import ./comments { BadNote, Note }
 import ./hands { Sizes }
 import ./lines
 import ./network { HandSize, Network, TileCount, max_hand_size }
@@ -31,6 +32,7 @@ type Command =
 data SearchOptions {
   budget: Budget = 1_000_000,  // how many candidates to try
   seed: u64 = 1,               // chooses the mutations
+  note: cli.AnyText?,          // one line of your own, for a comment in each routine
 }
 
 data TrialOptions {
@@ -39,14 +41,14 @@ data TrialOptions {
 }
 
 Command is cli.Cli
-SearchOptions is cli.Cli
+SearchOptions is cli.Cli { note as "--note TEXT" }
 TrialOptions is cli.Cli
 
 // What `search` prints reads back as a network that sorts hands of the size on the command line,
 // and is no longer than the standard one.
 claim before io.write_stdout(bytes) {
   last cli.read<Command>(_, _, _, _, _) returned command
-    and (command is not :search(hand_size, _) or any routine.emit(_, _) returned text {
+    and (command is not :search(hand_size, _) or any routine.emit(_, _, _) returned text {
       bytes == text.bytes
         and routine.read(text) returns :single(network)
         and is_answer_for(network, hand_size)
@@ -57,7 +59,7 @@ claim before io.write_stdout(bytes) {
 // line.
 claim before io.write_stdout(bytes) {
   last cli.read<Command>(_, _, _, _, _) returned command
-    and (command is not :bundle(size, _) or any routine.emit_bundle(_) returned text {
+    and (command is not :bundle(size, _) or any routine.emit_bundle(_, _) returned text {
       bytes == text.bytes
         and routine.read(text) returns :bundle(networks)
         and networks.size == size - 1
@@ -84,21 +86,28 @@ type Rejected { message: Text }
 // A file's routines, smallest first, and the fewest tiles that `sort` takes with them.
 type Loaded { routines: List<Verified>, fewest_tiles: TileCount }
 
+// std/cli escapes some of an argument's bytes, and a note needs those that were typed.
+fn SearchOptions.typed_note(self) -> List<u8> {
+  if @note is some(argument) { system.raw_name_bytes(argument.text()) } else { [] }
+}
+
 fn print_shortest(hand_size: HandSize, options: SearchOptions) {
   // All that's printed is a routine from `emit`, which takes only a verified network.
   claim before io.write_stdout(bytes) {
-    any routine.emit(_, _) returned text { bytes == text.bytes }
+    any routine.emit(_, _, _) returned text { bytes == text.bytes }
   }
 
   claim never uses Stdout except [io.write_stdout]
 
+  note = Note(options.typed_note())
   verified = find_shortest(hand_size, options)
   summary = summarize(verified.network, options)
-  io.write_stdout(routine.emit(verified, "{summary}."))
+  io.write_stdout(routine.emit(verified, "{summary}.", note))
   io.print_error(summary)
 }
 
 fn print_bundle(size: BundleSize, options: SearchOptions) {
+  note = Note(options.typed_note())
   var routines = List<(Verified, Text)>()
   for hand_size in routine.smallest_in_bundle..size + 1 {
     invariant routines.size == hand_size - 2
@@ -109,7 +118,7 @@ fn print_bundle(size: BundleSize, options: SearchOptions) {
     routines.push((verified, remark))
   }
 
-  text = routine.emit_bundle(routines)
+  text = routine.emit_bundle(routines, note)
 
   // The text has the networks that were found. Without this step, main's proof is much slower.
   prove routine.read(text) returns :bundle(networks)
@@ -295,6 +304,7 @@ fn main() -> u8 {
   run(command) catch e {
     return match e {
       Rejected(rejected) => io.report(1, "sortnet: {system.unquoted_line(rejected.message)}")
+      BadNote(bad) => io.report(2, "sortnet: --note {bad.reason}")
       io.Error(reason) => io.report(2, "sortnet: {reason}")
     }
   }

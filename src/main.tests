@@ -1,4 +1,5 @@
 // These tests run the real main on a simulated machine.
+import shlex
 import server/scenarios { CommandResult, run_command, write_file }
 import ./helpers {
   bundle_of_four, chooser_for, guarded_three, own_four, own_three, own_two, routine_for,
@@ -6,7 +7,7 @@ import ./helpers {
 }
 
 fn standard_routine(hand_size: network.HandSize) -> Text {
-  routine.emit(zero_one.verify(standard.pairwise(hand_size)), "The standard network.")
+  routine.emit(zero_one.verify(standard.pairwise(hand_size)), "The standard network.", Note(""))
 }
 
 // The machine starts with three.h, a routine for three tiles, wrong.h, which lacks its last step,
@@ -380,5 +381,113 @@ test "bundle refuses a wrong option or a second size as search does" with scenar
   option = each("--budget -1", "--seed x", "--hands 5", "5")
   with_tool(() => {
     expect run_command("bundle 4 {option}") == run_command("search 4 {option}")
+  })
+}
+
+test "a note goes just below the opening comment" with scenarios {
+  summary = "3 tiles, 3 comparators: the shortest found with seed 1 and budget 1000000"
+  with_tool(() => {
+    expect run_command("search 3 --note 'for the club simulator'") == CommandResult {
+      stdout: guarded_three.replace("Three tiles.", "{summary}.\n// for the club simulator"),
+      stderr: "{summary}\n",
+    }
+
+    expect run_command("search --note 'last tile' 1")
+      == with_note(run_command("search 1"), "last tile")
+  })
+}
+
+test "each routine of a bundle has the note, and the chooser has none" with scenarios {
+  two = "2 tiles, 1 comparator: the shortest found with seed 7 and budget 500"
+  three = "3 tiles, 3 comparators: the shortest found with seed 7 and budget 500"
+  line = "// endgame hands\n"
+  text = "// {two}.\n{line}{own_two}// {three}.\n{line}{own_three}{chooser_for(3)}"
+  with_tool(() => {
+    expect run_command("bundle 3 --budget 500 --note 'endgame hands' --seed 7")
+      == CommandResult { stdout: text, stderr: "{two}\n{three}\n" }
+
+    write_file("b.h", text)
+    expect run_command("sort b.h", input: "64 3 17\n\n9 2\n")
+      == CommandResult { stdout: "3 17 64\n\n2 9\n" }
+  })
+}
+
+// Returns what a command prints with a note, given what it prints without one.
+fn with_note(plain: CommandResult, note: Str) -> CommandResult {
+  var stdout = ""
+  for line in plain.stdout.lines() {
+    stdout.add("{line}\n")
+    if line.starts_with("//") and note != "" { stdout.add("// {note}\n") }
+  }
+
+  CommandResult { stdout, stderr: plain.stderr }
+}
+
+// The simulated machine takes an argument in the escaped form that main gets from a real one.
+fn run_with_note(command: Str, note: [u8]) -> CommandResult {
+  run_command("{command} {shlex.join(["--note", system.decode_file_name(note)])}")
+}
+
+test "a note is printed as it was typed, and an empty one adds no line" with scenarios {
+  command = each("search 4 --budget 9", "bundle 4 --budget 9")
+  note = each(
+    "",
+    `Café league:  "house rules" #2, 100% {jokers} & runs/groups (see below)? Keep it until the spring tournament is over, and then search again with a larger budget.`,
+    " ",
+    "\t padded  ",
+    "-O2 only",
+    "--help",
+    "--",
+    `C:\sims\club`,
+    "what??/why??!",
+    "/* #endif //",
+    "\u{10fee9}",  // std/cli escapes this character.
+  )
+  with_tool(() => {
+    expect run_with_note(command, note) == with_note(run_command(command), note)
+  })
+}
+
+test "a note that C wouldn't read as one line of comment is refused" with scenarios {
+  command = each("search 3", "bundle 3")
+  breaks = "has a line break, which would end its comment"
+  joins = "ends in a backslash or ??/, so C would join the next line to its comment"
+  (note, reason) = each(
+    ("a\nint x;", breaks),
+    ("a\n// b", breaks),
+    ("a\n", breaks),
+    ("a\rb", breaks),
+    (`C:\sims\`, joins),
+    ("a\\ \t\u{b}\u{c}", joins),
+    ("what??/", joins),
+    ("what???/ ", joins),
+  )
+  with_tool(() => {
+    expect run_with_note(command, note)
+      == CommandResult { exit_code: 2, stderr: "sortnet: --note {reason}\n" }
+  })
+}
+
+test "a note that isn't UTF-8 is refused" with scenarios {
+  command = each("search 3", "bundle 3")
+  with_tool(() => {
+    expect run_with_note(command, ['C', 'a', 'f', 0xe9]) == CommandResult {
+      exit_code: 2,
+      stderr: "sortnet: --note isn't UTF-8, so the routine couldn't be read back\n",
+    }
+  })
+}
+
+test "a note needs its text, and is only for search and bundle" with scenarios {
+  command = each(
+    "search 3 --note",
+    "bundle 3 --note",
+    "check three.h --note checked",
+    "sort three.h --note sorted",
+    "trial three.h --note tried",
+  )
+  with_tool(() => {
+    result = run_command(command, input: "3 2 1\n")
+    expect result.exit_code == 2 and result.stdout == "" and result.stderr.contains("--note")
   })
 }

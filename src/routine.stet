@@ -5,7 +5,7 @@
 // indentation. So a file means the same to it as to a C compiler.
 must only panic explicitly
 
-import ./comments
+import ./comments { Note }
 import ./network { Comparator, HandSize, Network, Wire, max_hand_size }
 import ./zero_one { Verified }
 
@@ -71,24 +71,25 @@ Malformed is Shown {
   fn text(self) -> Text { "line {@line_number}: expected {@expected.description()}" }
 }
 
-// Returns the routine for a network. The remark is one line, which goes in a comment at the top.
-pub fn emit(verified: Verified, remark: Str) -> Text {
+// Returns the routine for a network. The remark is one line, which goes in a comment at the top,
+// above the note.
+pub fn emit(verified: Verified, remark: Str, note: Note) -> Text {
   claim read(result) == :single(verified.network)
 
-  text = write(verified.network, remark)
+  text = write(verified.network, remark, note)
   confirm(text, :single(verified.network))
   text
 }
 
 // Returns the bundle for these networks, which are for each size from 2 up, each with its remark.
-pub fn emit_bundle(routines: [(Verified, Text)]) -> Text {
+pub fn emit_bundle(routines: [(Verified, Text)], note: Note) -> Text {
   require 1 <= routines.size < max_hand_size
   claim read(result) returns :bundle(networks)
     and networks.size == routines.size
     and every at, network in networks { network == routines[at].0.network }
 
   var text = ""
-  for (verified, remark) in routines { text.add("{write(verified.network, remark)}\n") }
+  for (verified, remark) in routines { text.add("{write(verified.network, remark, note)}\n") }
   size = HandSize(routines.size + 1)
   text.add("{chooser_start(size)}\n{chooser_lines(size).join("\n")}\n")
   confirm(text, :bundle(routines.map(((verified, _)) => verified.network)))
@@ -102,9 +103,10 @@ fn confirm(text: Str, contents: Contents) {
   if read_back != contents { panic("the routine reads back as another network") }
 }
 
-fn write(network: Network, remark: Str) -> Text {
+fn write(network: Network, remark: Str, note: Note) -> Text {
   hand_size = network.hand_size
-  var text = "// {remark}\n{guard_start(hand_size)}\n{guard_definition(hand_size)}\n"
+  var text = "// {remark}\n{note.line()}"
+  text.add("{guard_start(hand_size)}\n{guard_definition(hand_size)}\n")
   text.add("{min_macro(:guarded)}\n{max_macro(:guarded)}\n\n{signature_line(hand_size)}\n")
   for comparator in network.comparators { text.add("  {step_line(:guarded, comparator)}\n") }
   text + "}\n{guard_end}\n"

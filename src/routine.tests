@@ -25,12 +25,12 @@ fn expect_refused(text: Str, line_number: Int, expected: Expected) {
 }
 
 test "a routine is a straight run of minimums and maximums" {
-  expect emit(zero_one.verify(standard.pairwise(3)), "Three tiles.") == guarded_three
+  expect emit(zero_one.verify(standard.pairwise(3)), "Three tiles.", Note("")) == guarded_three
 }
 
 test "any network reads back as it was written" (hand_size: HandSize, pairs: List<(u8, u8)>) {
   network = network_of(hand_size, pairs)
-  text = write(network, "A remark.")
+  text = write(network, "A remark.", Note(each("", "A note.")))
   expect read(text) == :single(network)
   expect read(text.lines().map(as_unguarded).join("")) == :single(network)
 }
@@ -139,7 +139,7 @@ test "a step that mixes the two forms is refused" {
 
 // The standard routines for these sizes, each with a comment as its first line.
 fn routines_for(sizes: [HandSize]) -> Text {
-  sizes.map(size => write(standard.pairwise(size), "A remark.")).join("")
+  sizes.map(size => write(standard.pairwise(size), "A remark.", Note(""))).join("")
 }
 
 test "a bundle of any size is read, whatever its comments, indentation and line endings" {
