@@ -12,6 +12,7 @@ pub table BadNote | reason: LogLine {
   not_utf8        | "isn't UTF-8, so the routine couldn't be read back"
   line_break      | "has a line break, which would end its comment"
   joins_next_line | "ends in a backslash or ??/, so C would join the next line to its comment"
+  too_long        | "is too long: a routine's file may have at most 1,048,576 bytes"
 }
 
 // A note is kept exactly, or else refused.

@@ -102,7 +102,7 @@ fn print_shortest(hand_size: HandSize, options: SearchOptions) {
   note = Note(options.typed_note())
   verified = find_shortest(hand_size, options)
   summary = summarize(verified.network, options)
-  io.write_stdout(routine.emit(verified, "{summary}.", note))
+  print_within_limit(routine.emit(verified, "{summary}.", note))
   io.print_error(summary)
 }
 
@@ -124,8 +124,14 @@ fn print_bundle(size: BundleSize, options: SearchOptions) {
   prove routine.read(text) returns :bundle(networks)
     and networks.size == size - 1
     and every at, network in networks { is_answer_for(network, at + 2) }
-  io.write_stdout(text)
+  print_within_limit(text)
   for (verified, _) in routines { io.print_error(summarize(verified.network, options)) }
+}
+
+// What's printed has to be small enough to read back, and only a note can make it too large.
+fn print_within_limit(text: Str) {
+  if text.size > max_routine_bytes { fail BadNote.too_long }
+  io.write_stdout(text)
 }
 
 fn find_shortest(hand_size: HandSize, options: SearchOptions) -> Verified {

@@ -491,3 +491,19 @@ test "a note needs its text, and is only for search and bundle" with scenarios {
     expect result.exit_code == 2 and result.stdout == "" and result.stderr.contains("--note")
   })
 }
+
+test "a note may fill the limit on a routine's file, but not pass it" with scenarios {
+  (command, routine_count) = each(("search 3 --budget 0", 1), ("bundle 16 --budget 0", 15))
+  with_tool(() => {
+    plain = run_command(command)
+    longest = "x".repeat((1_048_576 - plain.stdout.size) / routine_count - "// \n".size)
+    full = run_with_note(command, longest)
+    expect full == with_note(plain, longest)
+    write_file("full.h", full.stdout)
+    expect run_command("check full.h").exit_code == 0
+    expect run_with_note(command, "{longest}x") == CommandResult {
+      exit_code: 2,
+      stderr: "sortnet: --note is too long: a routine's file may have at most 1,048,576 bytes\n",
+    }
+  })
+}
