@@ -12,6 +12,7 @@ pub table BadNote | reason: LogLine {
   not_utf8        | "isn't UTF-8, so the routine couldn't be read back"
   line_break      | "has a line break, which would end its comment"
   joins_next_line | "ends in a backslash or ??/, so C would join the next line to its comment"
+  open_direction  | "leaves an invisible text-direction control open, which GCC would warn of"
   too_long        | "is too long: a routine's file may have at most 1,048,576 bytes"
 }
 
@@ -22,6 +23,7 @@ pub fn Note.new(typed: [u8]) -> Note {
   text = typed.utf8() else fail BadNote.not_utf8
   if has_line_break(text) { fail BadNote.line_break }
   if joins_next_line(text) { fail BadNote.joins_next_line }
+  if leaves_direction_open(text) { fail BadNote.open_direction }
   Note { text }
 }
 
@@ -36,4 +38,25 @@ pub fn has_line_break(text: Str) -> Bool { text.has('\n') or text.has('\r') }
 pub fn joins_next_line(text: Str) -> Bool {
   trimmed = text.trim_end_chars(ignored_at_line_end)
   trimmed.ends_with("\\") or trimmed.ends_with("??/")
+}
+
+// Unicode has two kinds of span that set the direction of text, each with a character to end it.
+// GCC warns of a comment that ends inside one.
+type Span = embedding | isolate
+
+fn leaves_direction_open(text: Str) -> Bool {
+  var open = List<Span>()
+  for character in text.chars {
+    match character {
+      '\u{202a}' | '\u{202b}' | '\u{202d}' | '\u{202e}' => open.push(:embedding)
+      '\u{202c}' => if open.last() == :embedding { _ = open.pop() }
+      '\u{2066}'..='\u{2068}' => open.push(:isolate)
+      '\u{2069}' => if open.find_last_where(span => span is :isolate) is some(at) {
+        open.truncate(at)
+      }
+      else => {}
+    }
+  }
+
+  not open.is_empty()
 }

@@ -305,8 +305,25 @@ fn with_bundle_range(take e: cli.Error) -> cli.Error {
   if is_bundle_size { cli.invalid("sortnet", "SIZE must be 2 to 16") } else { e }
 }
 
+// A note may start with a dash, so in `--note --seed 4`, std/cli only sees that the 4 is left over.
+fn with_missing_note(take e: cli.Error) -> cli.Error {
+  if e.reason is not :too_many { return e }
+
+  words = Env.args()
+  for at in 1..words.size {
+    if words[at - 1] == "--note" and (words[at] == "--budget" or words[at] == "--seed") {
+      return cli.invalid("sortnet", "--note needs a value after it: TEXT")
+    }
+  }
+
+  e
+}
+
 fn main() -> u8 {
-  command = cli.read<Command>("sortnet") catch e { return cli.report(with_bundle_range(e)) }
+  command = cli.read<Command>("sortnet") catch e {
+    return cli.report(with_bundle_range(with_missing_note(e)))
+  }
+
   run(command) catch e {
     return match e {
       Rejected(rejected) => io.report(1, "sortnet: {system.unquoted_line(rejected.message)}")

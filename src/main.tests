@@ -441,6 +441,8 @@ test "a note is printed as it was typed, and an empty one adds no line" with sce
     `C:\sims\club`,
     "what??/why??!",
     "/* #endif //",
+    "\u{202b}שלום\u{202c}\u{200f}",
+    "\u{2068}a\u{202e}b\u{2069}\u{2069}\u{202c}",
     "\u{10fee9}",  // std/cli escapes this character.
   )
   with_tool(() => {
@@ -468,6 +470,16 @@ test "a note that C wouldn't read as one line of comment is refused" with scenar
   })
 }
 
+test "a note that leaves a text direction open is refused" with scenarios {
+  note =
+    each("\u{202a}C:", "a\u{202e}b\u{2069}", "\u{2067}\u{202c}", "\u{202d}\u{2066}\u{202c}\u{2069}")
+  reason = "leaves an invisible text-direction control open, which GCC would warn of"
+  with_tool(() => {
+    expect run_with_note("bundle 3", note)
+      == CommandResult { exit_code: 2, stderr: "sortnet: --note {reason}\n" }
+  })
+}
+
 test "a note that isn't UTF-8 is refused" with scenarios {
   command = each("search 3", "bundle 3")
   with_tool(() => {
@@ -482,6 +494,10 @@ test "a note needs its text, and is only for search and bundle" with scenarios {
   command = each(
     "search 3 --note",
     "bundle 3 --note",
+    "search 3 --note --seed 4",
+    "bundle 3 --note --budget 500",
+    "search --note --seed 4 3",
+    "bundle --note --budget 500 3",
     "check three.h --note checked",
     "sort three.h --note sorted",
     "trial three.h --note tried",
