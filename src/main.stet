@@ -67,6 +67,12 @@ claim before io.write_stdout(bytes) {
     })
 }
 
+// Neither prints more than `check`, `sort` and `trial` will read, however long the note is.
+claim before io.write_stdout(bytes) {
+  last cli.read<Command>(_, _, _, _, _) returned command
+    and (command is not :search(_, _) | :bundle(_, _) or bytes.size <= 1_048_576)
+}
+
 spec fn is_answer_for(network: Network, hand_size: Int) -> Bool {
   zero_one.passes_every_input(network)
     and network.hand_size == hand_size
@@ -98,6 +104,7 @@ fn print_shortest(hand_size: HandSize, options: SearchOptions) {
   }
 
   claim never uses Stdout except [io.write_stdout]
+  claim before routine.emit(_, _, used) { used.text.bytes == options.typed_note() }
 
   note = Note(options.typed_note())
   verified = find_shortest(hand_size, options)

@@ -523,3 +523,22 @@ test "a note may fill the limit on a routine's file, but not pass it" with scena
     }
   })
 }
+
+test "any note is refused, or adds only its own line and passes check" (note: Text) with scenarios {
+  with_tool(() => {
+    for command in ["search 2 --budget 0", "bundle 3 --budget 0"] {
+      result = run_with_note(command, note)
+      if result.exit_code == 2 {
+        expect result.stdout == "" and result.stderr.starts_with("sortnet: --note ")
+        expect note.contains("??/")
+          or note.chars.any(
+            c => c is '\n' | '\r' | '\\' | '\u{202a}'..='\u{202e}' | '\u{2066}'..='\u{2068}'
+          )
+      } else {
+        expect result == with_note(run_command(command), note)
+        write_file("noted.h", result.stdout)
+        expect run_command("check noted.h").exit_code == 0
+      }
+    }
+  })
+}

@@ -75,6 +75,7 @@ Malformed is Shown {
 // above the note.
 pub fn emit(verified: Verified, remark: Str, note: Note) -> Text {
   claim read(result) == :single(verified.network)
+  claim result == write(verified.network, remark, note)
 
   text = write(verified.network, remark, note)
   confirm(text, :single(verified.network))
@@ -104,9 +105,19 @@ fn confirm(text: Str, contents: Contents) {
 }
 
 fn write(network: Network, remark: Str, note: Note) -> Text {
+  // A note adds only its own line, just below the remark's, and an empty one adds nothing.
+  claim if note.text == "" {
+    result == "// {remark}\n{code_for(network)}"
+  } else {
+    result == "// {remark}\n// {note.text}\n{code_for(network)}"
+  }
+
+  "// {remark}\n{note.line()}{code_for(network)}"
+}
+
+fn code_for(network: Network) -> Text {
   hand_size = network.hand_size
-  var text = "// {remark}\n{note.line()}"
-  text.add("{guard_start(hand_size)}\n{guard_definition(hand_size)}\n")
+  var text = "{guard_start(hand_size)}\n{guard_definition(hand_size)}\n"
   text.add("{min_macro(:guarded)}\n{max_macro(:guarded)}\n\n{signature_line(hand_size)}\n")
   for comparator in network.comparators { text.add("  {step_line(:guarded, comparator)}\n") }
   text + "}\n{guard_end}\n"
