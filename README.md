@@ -78,6 +78,20 @@ may replace a routine in a bundle with any guarded one of that size that sorts.
 in any mix, and prints an empty line for a hand with no tiles. All three refuse a bundle whose form
 is broken, or that has any routine that doesn't sort.
 
+## Notes
+`search` and `bundle` take `--note TEXT`, which goes just below each routine's opening comment,
+exactly as you typed it. An empty note adds no line, and the chooser and the summaries have none.
+
+    $ tmp/sortnet search 3 --note "for the club simulator" 2> /dev/null | head -n 3
+    // 3 tiles, 3 comparators: the shortest found with seed 1 and budget 1000000.
+    // for the club simulator
+    #ifndef SORTNET_HAND_3
+
+A note that would spoil the routine is refused with exit code 2. That's one that has a line break,
+ends in a backslash or `??/`, leaves a Unicode text-direction control open, isn't UTF-8, or makes
+the output too large to read back. `C:\sims\club` is fine, and `bundle 16` has room for a note of
+about 67,000 bytes.
+
 ## Limits
 - Routines are written only in C, which also compiles as C++. The one for a single tile has no
   steps, so `-Wextra` warns that its parameter is unused.
@@ -154,6 +168,13 @@ numbers that it uses. A change to the search has to be made in src/plain.tests t
   reading back and passing are checked on every call. If it succeeds, it has printed exactly one
   bundle. That it does succeed, and that its routines are the ones `search` prints, are only tested.
 
+**Notes**
+- A note that's accepted keeps every byte, and has no line feed or carriage return. A routine is its
+  opening comment, the note's line unless the note is empty, and code that depends only on the
+  network. That a command's whole output is otherwise the same as without the note, and which other
+  notes are accepted or refused, are only tested.
+- `search` and `bundle` never print more than 1,048,576 bytes, which is checked on every call.
+
 **`sort`** cuts its input into pieces, and the proofs are about one piece at a time.
 - Cutting a piece loses no byte and splits no line, wherever the reads end. It changes only a
   byte-order mark at the start, and adds a newline to a last line that lacks one.
@@ -179,7 +200,9 @@ are also checked as they run, such as those in the search.
 - That a compiled chooser sorts the first n tiles, touches no others, and refuses any other n.
   test/chooser.sh tries every size, with each hand next to memory that can't be read or written.
 - That an edited routine or bundle that `check` passes still sorts when it's compiled.
-  test/edited.sh tries about 2,500 edits, of both forms of routine and of a bundle.
+  test/edited.sh tries about 3,500 edits, of both forms of routine and of a bundle.
+- That a bundle with a note compiles without a warning, and sorts. test/noted.sh tries about 250
+  awkward notes.
 - That routines and bundles fit into a simulator. test/included.sh includes random mixes of them
   from C and C++, and looks at the names that they define.
 - That ten million hands of mixed sizes take seconds, and a few megabytes (test/bundled.sh).
