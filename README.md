@@ -152,40 +152,36 @@ numbers that it uses. A change to the search has to be made in src/plain.tests t
 - Every read of a named file is given the limit of 1,048,576 bytes. The message for a longer one,
   and the memory that refusing it takes, are only tested.
 
-**`search`**
-- Whatever it prints reads back as a network that has passed the check, is for the hand size on the
-  command line, and is no longer than the standard one. Reading back and passing hold because
-  they're checked on every call (see below). If it succeeds, it has printed exactly one routine.
-  That it does succeed is only tested.
-- A candidate's tail never has more than 48 comparators, even once it's mended, and an insertion
-  never pushes one off the end of the 64 places that hold it.
-- The formula that divides the walks into shares for the cores leaves none out and takes none twice.
-  That any number of cores then gives the same network is only tested.
-
-**`bundle`**
-- Whatever it prints reads back as a bundle with a network for each size from 2 to the one on the
-  command line. Each has passed the check, and is no longer than the standard one. As with `search`,
-  reading back and passing are checked on every call. If it succeeds, it has printed exactly one
-  bundle. That it does succeed, and that its routines are the ones `search` prints, are only tested.
+**`search` and `bundle`**
+- You get the sizes that you asked for: one network from `search`, and one for each size from 2 to
+  SIZE from `bundle`. None is longer than the standard network.
+- A routine or a bundle is printed only if its networks have passed the check, it reads back as
+  those networks, and it has at most 1,048,576 bytes. Those three are checked on every call.
+- A command that succeeds has printed exactly one routine or bundle. That it does succeed, and that
+  a bundle's routines are the ones `search` prints, are only tested.
+- Adding a comparator to a candidate never pushes another out. Its tail has room for 64, and never
+  has more than 48.
+- The formula that shares the search among the cores leaves no part out and takes none twice. That
+  any number of cores then gives the same network is only tested.
 
 **Notes**
-- A note that's accepted keeps every byte, and has no line feed or carriage return. A routine is its
-  opening comment, the note's line unless the note is empty, and code that depends only on the
-  network. That a command's whole output is otherwise the same as without the note, and which other
-  notes are accepted or refused, are only tested.
-- `search` and `bundle` never print more than 1,048,576 bytes, which is checked on every call.
+- A note that's accepted is one line, with no line feed or carriage return.
+- `search` prints its opening comment, then the note's line unless the note is empty, and then code
+  that depends only on the network. It changes no byte of the note that it has read.
+- The rest is only tested: that the note is read from the command line exactly as you typed it, that
+  a bundle's routines carry it, that the output is otherwise the same as without it, and which other
+  notes are refused.
 
-**`sort`** cuts its input into pieces, and the proofs are about one piece at a time.
+**`sort`** cuts its input into pieces of whole lines, and the proofs are about one piece at a time.
+Reading the bytes from standard input, and printing every piece once and in order, are only tested.
 - Cutting a piece loses no byte and splits no line, wherever the reads end. It changes only a
   byte-order mark at the start, and adds a newline to a last line that lacks one.
-- All that `sort` prints is sorted pieces. For each line of a piece, up to the first that isn't a
-  hand, it prints one line with just that line's tiles, in order. That covers the fast reader, the
-  slow one and the printer, from the bytes that were read to the bytes that are written. It holds
-  for any mix of sizes with a bundle, so padding is never printed or mistaken for a tile.
+- For each line of a piece, up to the first that isn't a hand, `sort` prints one line with just that
+  line's tiles, in order. It prints nothing else. That holds however long the line is, and for any
+  mix of sizes with a bundle.
 - A piece is cut short only at a line that isn't a hand, and printing it then ends in a failure.
-  That line is reported only once the hands before it have been written.
-- The sorted lines overwrite the piece, and never overtake what's still to be read. Sorting a piece
-  always ends, and never panics.
+  That line is reported only once the piece's earlier hands have been written.
+- Sorting a piece always ends, and never panics.
 
 ## What's checked at run time
 - The search's winner is put through the zero-one check.
