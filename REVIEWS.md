@@ -34,3 +34,46 @@ These follow from what README.md or NOTES.md says, but could hurt a user.
 Refusing the note `C:\sims\` is already an open question in NOTES.md. I also saw the limits that the
 owner has accepted: the warnings for one tile and for a short array, a clash with a macro `t`, and
 `sort`'s memory on one very long line (1.1 GB).
+
+## 2027-01-06, at a039c15
+No bug found. This review looked where the one above didn't. It too had only x86-64 and GCC 12, and
+the toolchain here couldn't build for arm64.
+
+### What I tried
+- **Without AVX-512:** 15,000 searches with random 64-bit seeds and budgets, and a trial of 4.3
+  billion hands, gave the same bytes with it and without. Valgrind found nothing in `bundle`, `trial`
+  or `sort`.
+- **Bundles:** 30 of them, with notes and seeds up to 2^64 - 1, were exactly what `search` prints,
+  and their trials exactly those of each routine alone, with `STET_CORES` from 1 to 256.
+- **Refusals:** 9,000 edits of bundles and of both forms of routine, including one pasted inside
+  another, against my own reader. Every verdict and line number agreed, and every hand that was
+  reported as unsorted really was.
+- **`sort` while it runs:** a bad line with the input held open, 12,000 bursts that each wait for
+  their answers, a stalled reader, stopping and continuing, the routine replaced, a socket reset in
+  mid-line, a byte-order mark split across reads, and output to the input's own file. Time grew in
+  step with a line's length, up to 1.6 GB.
+- **Limits and signals:** an output file that hits its size limit, little address space or stack, and
+  interrupting `sort`, `bundle`, and the largest search and trial. `sort` works with a limit of 16
+  open files, and stops with the runtime's message at 8.
+- **Arguments:** 20,000 notes that mix broken UTF-8, private-use characters and text like escapes.
+  Also odd file names, a loop of links, a slow named pipe and a sparse file of a terabyte.
+- **The C:** no branches, in C or C++, with -Os, -Oz, -Ofast, -m32, five choices of -march or
+  profile-guided optimization. A bundle gave no warning under -Wconversion, -Wshadow and the like as
+  C2x, C++98 or C++23. It doesn't compile as C89, which README.md doesn't mention.
+
+### For the owner to decide
+The three questions above are still open. I count none of these as a bug, but each could hurt a user.
+
+4. **Should `sort` refuse to append to the file that it's reading?** It reads its own output back.
+   With one hand in the file, `sort 3.h < hands >> hands` left from 4 to 28 lines in six runs, where a
+   user would expect 2, each time with exit code 0. With a bundle, a file of 5 MB reached my cap of
+   200 MB in 0.1 s, so it could fill a disk. I didn't count it as a bug, since `sed` also runs away
+   on that file, though `cat` refuses.
+5. **Should `sort` warn of a last line with no newline?** NOTES.md allows one, so a file that's cut
+   short gives a hand that nobody held. With a bundle, `9 8 255 7` cut after six bytes prints
+   `8 9 25`, with exit code 0.
+6. **Should README.md say that a chooser may call a routine from outside its bundle?** It says only
+   that the first of two routines for a size is used. I deleted the last step of `search 3`'s routine,
+   which `check` then refuses, and included it before a good `bundle 16`. That compiled with no
+   warning, and the chooser left `1 3 2` as it was and returned 1. So rule 11 in NOTES.md holds only
+   if the routines that were included earlier sort too.
