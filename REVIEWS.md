@@ -77,3 +77,41 @@ The three questions above are still open. I count none of these as a bug, but ea
    which `check` then refuses, and included it before a good `bundle 16`. That compiled with no
    warning, and the chooser left `1 3 2` as it was and returned 1. So rule 11 in NOTES.md holds only
    if the routines that were included earlier sort too.
+
+## 2027-01-07, at b3fd927
+No bug found. This review looked where the two above didn't, again with only x86-64 and GCC 12.
+
+### What I tried
+- **Older versions:** I built five earlier commits, three of which write the unguarded form, and
+  today's release. In 480 searches, each found the same networks as today's build. Their files, half
+  of them edited, gave the same output and exit code under today's `check`, `sort` and `trial`.
+- **Inside a simulator:** 22 kinds of caller, such as a loop over players, a fixed joker and a count
+  of duplicates, in 1,220 builds as C and C++. The only jumps among the steps came from vectorizing
+  the caller's loop at -O3, and under Valgrind their number didn't depend on the tiles.
+- **Other ways to compile:** bundles with 13 awkward notes sorted after a precompiled header,
+  `-fdirectives-only` and `-E -CC`. One also did inside a namespace or `extern "C"`, with sanitizers
+  and with -flto. Of GCC's on-or-off warnings, only `-Wtraditional` and `-Wc90-c99-compat` object to
+  a bundle by itself.
+- **`sort` for a long time:** two million hands, each waiting for its answer, stayed at 3 MB, and it
+  used no CPU while idle. A bad line after 4,294,967,300 others got the right number. 6,000 runs on
+  overloaded cores, with up to 20 bad lines each, all stopped at the first, or finished if none.
+- **`sort` at its slowest:** ten million hands took 1.7 s in lines too long or too padded for the
+  fast reader, and 2.5 s with a bundle that fills the file limit.
+- **Shared streams:** several commands writing to one file, input that's partly read already, closed
+  or a folder, a full or closed standard error, a routine from `/dev/stdin` or `<(…)`, a note printed
+  to a terminal, and a reader that leaves a large bundle waiting.
+- **The search on new seeds:** sizes 9 to 16 with seeds 100 to 599, at budgets of 50,000 and the
+  default. All 8,000 networks passed my own check, and none had a comparator that never swaps. The
+  default missed README.md's table once, with 46 for `search 13 --seed 401`. A budget of 50,000 came
+  within one 73% of the time for 13 tiles, and over 99% for the others. README.md allows both.
+
+### For the owner to decide
+The six questions above are still open. I count neither of these as a bug.
+
+7. **Does "including a bundle causes no warning" cover `-Wshadow`?** If a simulator declares a global
+   `t`, `h` or `n` and then includes `bundle 16`, that flag gives 405, 16 or 1 warnings, in C and in
+   C++, which would stop a build with `-Werror`. There are none with `-Wall -Wextra`, or if the bundle
+   comes first. README.md's limits mention only macros with those names.
+8. **Should the message name `--note` when it has swallowed the size?** If an empty shell variable
+   leaves `bundle --note 3`, the 3 is the note, as NOTES.md says. The command is rightly refused, but
+   with "SIZE must be 2 to 16", though the user typed a size in that range. This goes with question 2.
