@@ -1,4 +1,5 @@
-import system { FakeStdin }
+import sim
+import system { FakeStdin, FileTime, Stat }
 
 with Spares = SpareBuffers.new()
 
@@ -38,4 +39,35 @@ test "a read that goes wrong isn't taken for the end, so half a line is never so
   expect source.next()?.size == 4
   Stdin.read_into.answer_next(each(:failed(:denied), :canceled, :timed_out, :malformed))
   expect source.next() fails io.Error { .. }
+}
+
+// Standard input from a file, which has more added to it before each read. A read may stop
+// anywhere.
+shared type GrowingFile { contents: List<u8>, position: Size = 0 }
+
+GrowingFile is Stdin {
+  fn read_into(edit self, edit into: [u8]) -> Stdin.read_into {
+    @contents.extend(sim.one_of(["", "1", "1 2 3\n"]))
+    most = min(into.size, @contents.size - @position)
+    if most == 0 { return :closed }
+    count = sim.one_of([most, 1 + Sim.below(most)])
+    into[..count].copy_from(@contents[@position..@position + count])
+    @position += count
+    :ok(count)
+  }
+
+  fn stat_file(self) -> Stdin.stat_file {
+    modified = FileTime.from_seconds(0)
+    :ok(Stat { kind: :file, size: @contents.size, modified, device: 1, inode: 1 })
+  }
+
+  fn read(self, _max_bytes: Int) -> Stdin.read { panic("pieces are read into their buffers") }
+  fn open_file(self) -> Stdin.open_file { panic("pieces are read in order") }
+}
+
+test "a file gives just the lines that it held at the start, however it grows" (ending: List<u8>) {
+  start = sim.one_of(["", "\u{feff}"]) + "3 2 1\r\n ".repeat(sim.one_of([0, read_size / 8, 40_000]))
+  contents = concat([start, ending])
+  expected = with Stdin = FakeStdin.new(contents) { read_pieces() }
+  with Stdin = GrowingFile { contents } { expect read_pieces() == expected }
 }
