@@ -33,6 +33,8 @@
 13. A bundle is never used if any of its routines doesn't sort, even one that my input doesn't need.
 14. A note adds only its own line to each routine. With those lines taken out, what's printed is
     byte for byte what the same command prints without the note.
+15. With a file as its input, `sort` never takes its own output for more hands, within the limit that
+    README.md gives.
 
 ## Other rules
 - A hand size of 0 is refused. A size of 1 gives a function with no steps.

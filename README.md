@@ -50,6 +50,14 @@ routine defines only names that begin with `SORTNET_` or `sort_hand_`.
 guard and calls its macros `TILE_MIN` and `TILE_MAX`. A file has to be wholly in one form. A
 simulator can include an unguarded routine only once, and not beside another for the same size.
 
+## Sorting a file
+With `< hands`, `sort` reads only what the file held at the start, whoever adds to it later. So
+`sort hands.h < hands >> hands` adds each hand once. Pipes and terminals are read until they end,
+and answered as their lines arrive.
+
+A file that's partly read already, or opened with `<>`, is read until it ends too. If the output goes
+straight to that same file, `sort` refuses with exit code 2, before it writes anything.
+
 ## Bundles
 For hands that grow and shrink, `bundle SIZE` takes a size from 2 to 16, and the options of `search`.
 It prints what `search` would for each size from 2 to SIZE, and then a chooser:
@@ -103,6 +111,10 @@ about 67,000 bytes.
   refuse a longer one with exit code 1, using a few megabytes, even if it's a pipe that never ends.
   A file within the limit takes up to about 20 MB, if it has a million blank lines.
 - A line of hands has no largest size, so `sort` may use memory in step with its longest line.
+- `sort` can't tell that it's reading its own output, and may fill the disk, in these cases:
+  - The file reaches it through a pipe, as in `cat hands | sort hands.h >> hands`.
+  - The file is partly read already or opened with `<>`, and either the output gets to it through
+    another program, or the system doesn't show the two streams as /dev/stdin and /dev/stdout.
 
 ## The search
 It starts from the standard pairwise network. A candidate keeps the head of the current network and
@@ -176,6 +188,8 @@ numbers that it uses. A change to the search has to be made in src/plain.tests t
 Reading the bytes from standard input, and printing every piece once and in order, are only tested.
 - Cutting a piece loses no byte and splits no line, wherever the reads end. It changes only a
   byte-order mark at the start, and adds a newline to a last line that lacks one.
+- Where the system gives a file's size at the start, each piece counts what it reads against that
+  size, and never reads past it.
 - For each line of a piece, up to the first that isn't a hand, `sort` prints one line with just that
   line's tiles, in order. It prints nothing else. That holds however long the line is, and for any
   mix of sizes with a bundle.
@@ -206,6 +220,7 @@ are also checked as they run, such as those in the search.
   any number of cores, that a larger budget never does worse, and how short and fast its results
   are. Also that the standard network sorts, and is as short as Batcher's.
 - That `sort` prints every piece once, in the order of the input, and prints none after a bad line.
+- That `sort` adds each hand to its own file once, or else refuses (test/own_output.sh).
 - That the answers are the same without AVX-512. test/processors.sh builds the program with it,
   without it and with no vectors at all, and compares every command's output at every hand size. On
   a machine that lacks AVX-512, the first two run the same code.

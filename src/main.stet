@@ -83,11 +83,14 @@ spec fn is_answer_for(network: Network, hand_size: Int) -> Bool {
 claim never uses Stdout except [run, cli.read, cli.report]
 
 // Naming the wrong file can't fill memory, since every read of a file is given the owner's limit.
-claim never uses files except [io.read_text]
+claim never uses files except [io.read_text, io.stat]
 claim before io.read_text(_, max_bytes) { max_bytes == 1_048_576 }
 
 // A routine or a hand that's wrong.
 type Rejected { message: Text }
+
+// `sort` would write to the file that it reads, without knowing where its hands end.
+type SameFile {}
 
 // A file's routines, smallest first, and the fewest tiles that `sort` takes with them.
 type Loaded { routines: List<Verified>, fewest_tiles: TileCount }
@@ -212,9 +215,12 @@ fn sort(file: cli.File) {
 
   loaded = load(file)
   largest = loaded.routines.last() else panic("a file has at least one routine")
+  input = Pieces.new()
+  if input.unread is none and writes_to_input_file() { fail SameFile {} }
+
   with Spares = SpareBuffers.new() {
     _ = cores.fold_stream(
-      Pieces.new(),
+      input,
       Pieces.next,
       :in_order,
       0,
@@ -225,6 +231,13 @@ fn sort(file: cli.File) {
       },
     )
   }
+}
+
+// A terminal or a socket may be both input and output, and doesn't give back what it's sent. Where
+// the system won't describe the two streams, there's no telling, and that mustn't stop a sort.
+fn writes_to_input_file() -> Bool {
+  (input, output) = (io.stat("/dev/stdin"), io.stat("/dev/stdout")) catch _ { return false }
+  input is some(from) and output is some(to) and from.kind is :file and from.is_same_file(to)
 }
 
 fn print_piece(piece: SortedPiece, edit hand_count: Int) {
@@ -335,6 +348,10 @@ fn main() -> u8 {
     return match e {
       Rejected(rejected) => io.report(1, "sortnet: {system.unquoted_line(rejected.message)}")
       BadNote(bad) => io.report(2, "sortnet: --note {bad.reason}")
+      SameFile(_) => io.report(
+        2,
+        "sortnet: standard input and output are the same file, so sort could read its own hands",
+      )
       io.Error(reason) => io.report(2, "sortnet: {reason}")
     }
   }

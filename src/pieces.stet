@@ -50,8 +50,10 @@ pub fn SpareBuffers.borrow(edit self) -> List<u8> { @buffers.pop() else [] }
 pub fn SpareBuffers.give_back(edit self, take buffer: List<u8>) { @buffers.push(buffer) }
 
 // `unfinished` is the start of a line whose end hasn't been read yet, and `arrived` is all that the
-// latest call of `next` read.
+// latest call of `next` read. `unread` is how much is left of a file, as it was at the start, since
+// what's added to it later may be sort's own output. It's none if the input's size isn't known.
 pub type Pieces {
+  pub readonly unread: Size?,
   unfinished: List<u8> = [],
   is_first: Bool = true,
   has_ended: Bool = false,
@@ -59,7 +61,12 @@ pub type Pieces {
 }
   claim not @has_ended or @unfinished.is_empty()
 
-pub fn Pieces.new() -> Pieces { Pieces {} }
+pub fn Pieces.new() -> Pieces {
+  claim last Stdin.stat_file returned answer
+    and if answer is :ok(file) { result.unread == file.size } else { result.unread is none }
+
+  Pieces { unread: if Stdin.stat_file() is :ok(file) { Size(file.size) } else { none } }
+}
 
 // Returns the lines that have arrived, or none at the end of the input. The last line is given a
 // newline if it lacks one, and a byte-order mark before the first is turned into spaces. A mark
@@ -78,7 +85,8 @@ pub fn Pieces.next(edit self) -> Piece? {
 
   claim if succeeds { @arrived.size == bytes_read() }
   claim if succeeds and result is not none { not @is_first }
-  claim if succeeds and @has_ended { old @has_ended or last read_into(_) returned 0 }
+  claim if succeeds and @has_ended { old @has_ended or last read_into(_, _) returned 0 }
+  claim if succeeds { counts_down(old @unread, @unread, bytes_read()) }
 
   @arrived = proof_only([])
   if @has_ended { return none }
@@ -89,10 +97,10 @@ pub fn Pieces.next(edit self) -> Piece? {
   @unfinished.clear()
   loop {
     invariant size <= buffer.size and buffer[..size] == carried + @arrived
-    invariant @arrived.size == bytes_read()
+    invariant @arrived.size == bytes_read() and counts_down(old @unread, @unread, bytes_read())
 
     if size == buffer.size { buffer.grow_by(read_size, 0) }
-    count = read_into(edit buffer[size..])
+    count = read_into(edit buffer[size..], edit @unread)
     @arrived = proof_only(@arrived + buffer[size..size + count])
     if count == 0 {
       @has_ended = true
@@ -126,18 +134,31 @@ spec fn bytes_read() -> Int {
   Stdin.read_into.calls.sum(call => if call.result is some(:ok(count)) { count } else { 0 })
 }
 
+// Every byte of a file comes off what's left of it, so no more is read than it held at the start.
+spec fn counts_down(before: Size?, after: Size?, count: Int) -> Bool {
+  if before is some(had) { after is some(left) and left == had - count } else { after is none }
+}
+
 // Returns the number of bytes, which is 0 only at the end of the input.
-fn read_into(edit buffer: [u8]) -> Size {
-  claim if succeeds { result == bytes_read() }
+fn read_into(edit buffer: [u8], edit unread: Size?) -> Size {
   claim if succeeds {
-    result <= buffer.size and (result > 0 or Stdin.read_into returned :closed)
+    result == bytes_read() and counts_down(old unread, unread, result)
   }
 
-  match Stdin.read_into(edit buffer) {
+  claim if succeeds {
+    result <= buffer.size and (result > 0 or unread == 0 or Stdin.read_into returned :closed)
+  }
+
+  if unread == 0 { return 0 }
+  most = min(buffer.size, unread else buffer.size)
+  count = match Stdin.read_into(edit buffer[..most]) {
     :ok(count) => count
     :closed => 0
     :failed(reason) => fail io.error("standard input", reason)
     :canceled => fail io.error("standard input", :canceled)
     :timed_out | :malformed => fail io.error("standard input", :busy)
   }
+
+  if edit unread is some(left) { left -= count }
+  count
 }
