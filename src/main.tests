@@ -333,6 +333,33 @@ test "with a bundle, sort stops at too many tiles, or a word that isn't one" wit
   })
 }
 
+test "a tile after a carriage return stops sort, so two hands never come out as one"
+    with scenarios {
+  (three, up_to_four) = ("3 tiles from 0 to 255", "up to 4 tiles from 0 to 255")
+  (file, input, stdout, message) = each(
+    ("bundle.h", "2 1\r9 8\r", "", "line 1: expected {up_to_four}"),
+    ("three.h", "9 8 7\r\n3 2\r1\n{"6 5 4\n".repeat(20)}", "7 8 9\n", "line 2: expected {three}"),
+    (
+      "bundle.h",
+      "2 1\n\n\r{" ".repeat(70)}0005 4\n3 1\n",
+      "1 2\n\n",
+      "line 3: expected {up_to_four}",
+    ),
+    ("three.h", "3 2\r{" ".repeat(300_000)}1\n", "", "line 1: expected {three}"),
+  )
+  with_tool(() => {
+    expect run_command("sort {file}", input: input)
+      == CommandResult { ..rejected("input {message}"), stdout }
+  })
+}
+
+test "a carriage return with no tile after it is space" with scenarios {
+  with_tool(() => {
+    expect run_command("sort bundle.h", input: "3 2 1\r\r\n\r\n9\u{c}8\t7 \r \n5 4\r")
+      == CommandResult { stdout: "1 2 3\n\n7 8 9\n4 5\n" }
+  })
+}
+
 test "the routine for two tiles takes a blank line only if it has a chooser" with scenarios {
   with_tool(() => {
     write_file("two.h", own_two)
