@@ -50,7 +50,14 @@ pub spec fn tile_of(word: [u8]) -> Tile {
 }
 
 pub spec fn is_hand(line: [u8]) -> Bool {
-  every word in line.word_list() { is_tile(word) }
+  (every word in line.word_list() { is_tile(word) }) and ends_at_return(line)
+}
+
+// A carriage return may be the end of a hand, so only space can follow one.
+pub spec fn ends_at_return(line: [u8]) -> Bool {
+  every at in 0..line.size {
+    line[at] != '\r' or every later in at..line.size { line[later].is_space() }
+  }
 }
 
 pub spec fn is_allowed(line: [u8], sizes: Sizes) -> Bool {

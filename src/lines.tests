@@ -77,3 +77,19 @@ test "lines that end at the edge of the window, and the longest output" {
   expect_same_as_plain(2, "{" ".repeat(each(54..66))}255 128\n".repeat(3))
   expect_same_as_plain(16, "{"255 ".repeat(15)}100\n".repeat(each(0, 63, 64, 65, 128)))
 }
+
+// The lines are short and long, and those after them let the fast reader see the short ones.
+test "a carriage return anywhere in a line stops the sort, unless only space follows it" {
+  verified = zero_one.verify(standard.pairwise(16))
+  for indent in 0..70 {
+    line = "{" ".repeat(indent)}200 31\t4 \r "
+    for at in 0..=line.size {
+      var buffer = concat(["2 1\n{line[..at]}\r{line[at..]}\n", "\n".repeat(70)])
+      sorted = sort(verified, 0, edit buffer)
+      is_hand = at > indent + 7
+      expect sorted.stopped == not is_hand
+      expect buffer[..sorted.size].utf8_lossy()
+        == if is_hand { "1 2\n4 31 200\n{"\n".repeat(70)}" } else { "1 2\n" }
+    }
+  }
+}
