@@ -35,6 +35,7 @@
     byte for byte what the same command prints without the note.
 15. With a file as its input, `sort` never takes its own output for more hands, within the limit that
     README.md gives.
+16. Tiles on the two sides of a carriage return are never printed as one hand.
 
 ## Other rules
 - A hand size of 0 is refused. A size of 1 gives a function with no steps.
@@ -68,7 +69,6 @@
   can't be written, it reports that instead.
 - With a single routine, a hand has exactly its size, so a blank line is refused. With a bundle, a
   line of only space is a hand of no tiles, even if it's the last and has no newline.
-- In `sort`'s input, tiles are decimal numbers that may have zeros in front, with spaces, tabs,
-  carriage returns or form feeds between them. A byte-order mark at the start is skipped, and the
-  last line needs no newline.
+- In `sort`'s input, tiles are decimal numbers that may have zeros in front, with spaces, tabs or
+  form feeds between them. A byte-order mark at the start is skipped.
 - A seed gives the same network on every machine, for as long as the search itself isn't changed.

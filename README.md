@@ -50,7 +50,13 @@ routine defines only names that begin with `SORTNET_` or `sort_hand_`.
 guard and calls its macros `TILE_MIN` and `TILE_MAX`. A file has to be wholly in one form. A
 simulator can include an unguarded routine only once, and not beside another for the same size.
 
-## Sorting a file
+## The input of `sort`
+Each line is a hand. A carriage return after a line's last tile, or in a line with no tiles, is
+space, so Windows line ends work. A line with a tile after one isn't a hand, and stops `sort`.
+
+The last line needs no newline. So a file that's cut short can end in a wrong hand: with a bundle,
+`9 8 255 7` cut after six bytes prints `8 9 25`.
+
 With `< hands`, `sort` reads only what the file held at the start, whoever adds to it later. So
 `sort hands.h < hands >> hands` adds each hand once. Pipes and terminals are read until they end,
 and answered as their lines arrive.
@@ -192,7 +198,7 @@ Reading the bytes from standard input, and printing every piece once and in orde
   size, and never reads past it.
 - For each line of a piece, up to the first that isn't a hand, `sort` prints one line with just that
   line's tiles, in order. It prints nothing else. That holds however long the line is, and for any
-  mix of sizes with a bundle.
+  mix of sizes with a bundle. A line with a tile after a carriage return is never taken for a hand.
 - A piece is cut short only at a line that isn't a hand, and printing it then ends in a failure.
   That line is reported only once the piece's earlier hands have been written.
 - Sorting a piece always ends, and never panics.

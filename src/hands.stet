@@ -9,11 +9,13 @@ import ./network { HandSize, Tile, TileCount }
 pub data Sizes { fewest: TileCount, most: HandSize }
 
 // Reads a line into the start of `hand`, and returns the number of tiles. Returns none if there are
-// too many, or if a word isn't a tile.
+// too many, if a word isn't a tile, or if one comes after a carriage return.
 pub fn parse(line: [u8], edit hand: [Tile]) -> Size? {
   claim (result is not none) == (is_hand(line) and line.word_list().size <= hand.size)
   claim if result is some(count) { count <= hand.size }
   claim if result is some(count) { hand == tiles_in(line) + (old hand)[count..] }
+
+  if line.trim_end().has('\r') { return none }
 
   var count = 0
   for word in line.words() {

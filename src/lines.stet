@@ -142,8 +142,11 @@ inline fn read_usual_line(
 
   newlines = masks.bitmask_x64(k => window[k] == '\n')
   line = bits_before_first(newlines)
-  digits = masks.bitmask_x64(k => window[k] -% '0' < 10) & line
-  spaces = masks.bitmask_x64(k => (window[k] == ' ') | (window[k] == '\t') | (window[k] == '\r'))
+  returns = masks.bitmask_x64(k => window[k] == '\r')
+  spaces = masks.bitmask_x64(k => (window[k] == ' ') | (window[k] == '\t')) | returns
+
+  // A digit after a carriage return is left out, which makes it a stray byte.
+  digits = masks.bitmask_x64(k => window[k] -% '0' < 10) & bits_before_first(newlines | returns)
   too_large = read_numbers(window, edit numbers)
   numbers[window_size] = padding
 
@@ -241,6 +244,7 @@ inline fn take_tiles(
   edit tiles: Columns,
 ) {
   proved require line.size < window_size
+    and hands.ends_at_return(line)
     and marks_words(starts, line, 0)
     and starts.count_ones() <= wire_count
     and numbers[window_size] == padding

@@ -32,13 +32,13 @@ fn any_hand(hand_size: TileCount) -> Text {
   var line: Text = if is_odd { sim.one_of(["", " ", "\t"]) } else { "" }
   for wire in 0..hand_size {
     if wire > 0 {
-      line.add(if is_odd { sim.one_of([" ", "  ", "\t", "\r", "\u{c}"]) } else { " " })
+      line.add(if is_odd { sim.one_of([" ", "  ", "\t", "\u{c}"]) } else { " " })
     }
 
     line.add((least + Sim.below(256 - least)).zero_pad(if is_odd { Sim.below(5) } else { 1 }))
   }
 
-  line + sim.one_of(["\n", "\n", "\r\n", " \n"])
+  line + sim.one_of(["\n", "\n", "\r\n", " \n", "\r \r\t\n"])
 }
 
 fn any_hands(hand_size: HandSize, count: Int) -> Text {
@@ -61,7 +61,7 @@ test "a hand keeps its own largest tiles, and gets none from the hand that had i
 test "it stops where the plain version does" (hand_size: HandSize, before: u8) {
   line = any_hand(hand_size)
   at = Sim.below(line.size)
-  slip = sim.one_of(["", "0", "9", " 7 ", "\n", "/", ":", "-", "+", "\u{b}", "\u{0}", "é"])
+  slip = sim.one_of(["", "0", "9", " 7 ", "\n", "\r", "/", ":", "-", "+", "\u{b}", "\u{0}", "é"])
   damaged = "{line[..at]}{slip}{line[at + Sim.below(2)..]}"
   trace(damaged)
   expect_same_as_plain(hand_size, any_hands(hand_size, before % 70) + damaged + " 1".repeat(40))

@@ -25,23 +25,25 @@ same() {
   done
 }
 
-# Most hands are as the tool prints them, and one in four has odd spaces and leading zeros.
+# Most hands are as the tool prints them, and one in four has odd spaces, leading zeros and a Windows
+# line end.
 deal() {
   awk -v size="$1" 'BEGIN {
     srand(size)
-    split(" |  |\t|\r|\f", gaps, "|")
+    split(" |  |\t|\f", gaps, "|")
     for (n = 0; n < 20000; n++) {
       is_odd = rand() < 0.25
       least = rand() < 0.25 ? 100 : 0
       for (wire = 0; wire < size; wire++) {
-        if (wire > 0) printf "%s", is_odd ? gaps[1 + int(rand() * 5)] : " "
+        if (wire > 0) printf "%s", is_odd ? gaps[1 + int(rand() * 4)] : " "
         printf "%0" (is_odd ? 1 + int(rand() * 4) : 1) "d", least + int(rand() * (256 - least))
       }
-      print ""
+      print is_odd ? "\r" : ""
     }
   }'
 }
 
+cr=$(printf '\r')
 for size in $(seq 1 16); do
   same 0 /dev/null search "$size" --budget 20123 --seed "$size"
   cp output "$size.h"
@@ -53,7 +55,7 @@ for size in $(seq 1 16); do
   test "$(wc -l < output)" -eq 20000
 
   # The hands after the bad one let the fast reader see it.
-  for slip in 256 1000 -1 '1 1' ''; do
+  for slip in 256 1000 -1 '1 1' '' "${cr}1"; do
     { head -n 100 hands; sed -n "101s/[0-9][0-9]*/$slip/p" hands; head -n 100 hands; } > damaged
     same 1 damaged sort "$size.h"
     test "$(wc -l < output)" -eq 100
@@ -68,7 +70,7 @@ paste -d '\n' ./*.hands > mixed
 same 0 mixed sort bundle.h
 test "$(wc -l < output)" -eq 34000
 
-for slip in 256 1000 -1 "$(seq -s ' ' 1 17)"; do
+for slip in 256 1000 -1 "$(seq -s ' ' 1 17)" "2 1${cr}9 8"; do
   { head -n 100 mixed; echo "$slip"; head -n 100 mixed; } > damaged
   same 1 damaged sort bundle.h
   test "$(wc -l < output)" -eq 100
