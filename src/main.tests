@@ -404,6 +404,15 @@ test "any other size of bundle is told the range" with scenarios {
   })
 }
 
+test "a note that takes the size's place leaves bundle with too few arguments" with scenarios {
+  with_tool(() => {
+    expect run_command("bundle --note 3") == CommandResult {
+      exit_code: 2,
+      stderr: "sortnet: too few arguments for SIZE: expected 1 (see --help)\n",
+    }
+  })
+}
+
 test "bundle refuses a wrong option or a second size as search does" with scenarios {
   option = each("--budget -1", "--seed x", "--hands 5", "5")
   with_tool(() => {
