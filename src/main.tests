@@ -397,7 +397,7 @@ test "a bundle has exactly what search prints for each size" with scenarios {
 }
 
 test "any other size of bundle is told the range" with scenarios {
-  size = each("1", "0", "17", "-2", "2.5", "x", "99999999999999999999")
+  size = each("1", "0", "17", "-2", "2.5", "x", "99999999999999999999", "''", "17 --note 3")
   with_tool(() => {
     expect run_command("bundle {size}")
       == CommandResult { exit_code: 2, stderr: "sortnet: SIZE must be 2 to 16 (see --help)\n" }
@@ -417,6 +417,31 @@ test "bundle refuses a wrong option or a second size as search does" with scenar
   option = each("--budget -1", "--seed x", "--hands 5", "5")
   with_tool(() => {
     expect run_command("bundle 4 {option}") == run_command("search 4 {option}")
+  })
+}
+
+table Word | text: Str {
+  size     | "3"
+  note     | "--note"
+  seed     | "--seed"
+  budget   | "--budget"
+  joined   | "--seed=4"
+  unknown  | "--hands"
+  dashes   | "--"
+}
+
+// Only a size that's given and wrong tells the two apart, and here that's an option after `--`.
+test "bundle refuses any other command line in the words of search" with scenarios {
+  words = List.filled_by(each(0..=3), _ => each(Word.all).text)
+  arguments = words.join(" ")
+  with_tool(() => {
+    (searched, bundled) = (run_command("search {arguments}"), run_command("bundle {arguments}"))
+    expect bundled.exit_code == searched.exit_code
+    if searched.stderr.starts_with("sortnet: SIZE has to be an integer") {
+      expect bundled.stderr == "sortnet: SIZE must be 2 to 16 (see --help)\n"
+    } else if searched.exit_code != 0 {
+      expect bundled == searched
+    }
   })
 }
 
@@ -483,6 +508,12 @@ test "a note is printed as it was typed, and an empty one adds no line" with sce
   )
   with_tool(() => {
     expect run_with_note(command, note) == with_note(run_command(command), note)
+  })
+}
+
+test "the argument after --note is the note, even if it's an option" with scenarios {
+  with_tool(() => {
+    expect run_command("search 2 --note --seed=4") == with_note(run_command("search 2"), "--seed=4")
   })
 }
 
