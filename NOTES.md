@@ -49,6 +49,8 @@
   - it leaves a Unicode text-direction control open, such as U+202A, which GCC warns of (rule 8).
   - it isn't UTF-8, or it makes the output longer than a routine's file may be, so that the output
     couldn't be read back (rule 2). The length is known only after the search.
+- `bundle` with no size says what `search` does, "too few arguments for SIZE: expected 1". Any size
+  that's given and wrong is told "SIZE must be 2 to 16".
 - The argument after `--note` is the note, even if it starts with a dash. A note of only spaces isn't
   empty, so it gets its line. Of two notes, the last is used, as with any option.
 - A routine that's read back may differ from its form only in its steps, `//` comments on lines of

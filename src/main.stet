@@ -321,8 +321,9 @@ fn run(command: Command) {
 
 // std/cli gives the range only for a size that fits in an Int.
 fn with_bundle_range(take e: cli.Error) -> cli.Error {
-  is_bundle_size = e.command == "bundle" and "{e.name}" == "SIZE" and e.reason is not :too_many
-  if is_bundle_size { cli.invalid("sortnet", "SIZE must be 2 to 16") } else { e }
+  is_bundle_size = e.command == "bundle" and "{e.name}" == "SIZE"
+  is_wrong = e.reason is :bad_number | :invalid
+  if is_bundle_size and is_wrong { cli.invalid("sortnet", "SIZE must be 2 to 16") } else { e }
 }
 
 // A note may start with a dash, so in `--note --seed 4`, std/cli only sees that the 4 is left over.

@@ -404,9 +404,10 @@ test "any other size of bundle is told the range" with scenarios {
   })
 }
 
-test "a note that takes the size's place leaves bundle with too few arguments" with scenarios {
+test "bundle has too few arguments without a size, even if a note took it" with scenarios {
+  command = each("bundle", "bundle --note 3")
   with_tool(() => {
-    expect run_command("bundle --note 3") == CommandResult {
+    expect run_command(command) == CommandResult {
       exit_code: 2,
       stderr: "sortnet: too few arguments for SIZE: expected 1 (see --help)\n",
     }
@@ -433,7 +434,7 @@ table Word | text: Str {
 // Only a size that's given and wrong tells the two apart, and here that's an option after `--`.
 test "bundle refuses any other command line in the words of search" with scenarios {
   words = List.filled_by(each(0..=3), _ => each(Word.all).text)
-  arguments = words.join(" ")
+  arguments = "--budget 0 {words.join(" ")}"
   with_tool(() => {
     (searched, bundled) = (run_command("search {arguments}"), run_command("bundle {arguments}"))
     expect bundled.exit_code == searched.exit_code
@@ -513,7 +514,8 @@ test "a note is printed as it was typed, and an empty one adds no line" with sce
 
 test "the argument after --note is the note, even if it's an option" with scenarios {
   with_tool(() => {
-    expect run_command("search 2 --note --seed=4") == with_note(run_command("search 2"), "--seed=4")
+    expect run_command("search 2 --budget 0 --note --seed=4")
+      == with_note(run_command("search 2 --budget 0"), "--seed=4")
   })
 }
 
