@@ -24,10 +24,12 @@
    `SORTNET_` or `sort_hand_`. Including a bundle causes no warning.
 9. A routine that I saved in the unguarded form keeps giving the same answers, if its file is within
    the size limit.
-10. Any file that `check` passes, in either form, sorts every hand when it's compiled.
+10. Any file that `check` passes, in either form, sorts every hand when it's compiled, unless a
+    routine of the same size that doesn't sort was included before it.
 11. In any bundle that `check` passes, the compiled chooser orders the first n tiles as insertion
     sort does and returns 1, for each n from 0 to the bundle's size. It reads and writes nothing
-    beyond them. For any other n it returns 0 and touches nothing.
+    beyond them. For any other n it returns 0 and touches nothing. A chooser calls any routine of
+    that size that was included earlier, so that one has to pass `check` too.
 12. With a bundle, `sort` prints each hand's own tiles, in order, on that hand's own line, whatever
     the sizes of the hands around it.
 13. A bundle is never used if any of its routines doesn't sort, even one that my input doesn't need.

@@ -88,6 +88,10 @@ It prints what `search` would for each size from 2 to SIZE, and then a chooser:
 Bundles and guarded routines can be included together, in any order and any number of times. You
 may replace a routine in a bundle with any guarded one of that size that sorts.
 
+The first routine for a size wins. So a chooser calls any routine of that size that was included
+earlier, in place of its bundle's own, and that one has to pass `check` too. If it doesn't sort, the
+chooser still returns 1.
+
 `check` and `trial` print a line for each routine of a bundle. `sort` takes lines of 0 to SIZE tiles
 in any mix, and prints an empty line for a hand with no tiles. All three refuse a bundle whose form
 is broken, or that has any routine that doesn't sort.
@@ -220,7 +224,7 @@ are also checked as they run, such as those in the search.
 - That a bundle with a note compiles without a warning, and sorts. test/noted.sh tries about 250
   awkward notes.
 - That routines and bundles fit into a simulator. test/included.sh includes random mixes of them
-  from C and C++, and looks at the names that they define.
+  from C and C++, looks at the names that they define, and sees which routine a chooser calls.
 - That ten million hands of mixed sizes take seconds, and a few megabytes (test/bundled.sh).
 - The search: that it takes the plain version's steps, that its winner sorts, that a seed repeats on
   any number of cores, that a larger budget never does worse, and how short and fast its results

@@ -35,6 +35,21 @@ END
 cc -std=c99 -Wall -Wextra -pedantic -Werror twice.c -o twice
 ./twice
 
+# A chooser calls the first routine for a size, even one that lacks its last step and fails `check`.
+grep -v 'h\[1\] = t;' 3.h > wrong
+cat > earlier.c <<'END'
+#include "wrong"
+#include "up_to_16.h"
+
+int main(void) {
+  unsigned char hand[16] = {1, 3, 2};
+  return !(sort_hand_up_to_16(hand, 3) == 1 && hand[0] == 1 && hand[1] == 3 && hand[2] == 2);
+}
+END
+
+cc -std=c99 -Wall -Wextra -pedantic -Werror earlier.c -o earlier
+./earlier
+
 # This one takes every word of the routines as a type and a variable of its own, apart from C's
 # keywords and the names that are set aside for routines.
 {
