@@ -1,10 +1,7 @@
 # Notes
 
 ## Open questions
-- Is refusing right for the few notes that can't be printed as typed? They're listed under "Other
-  rules". A note is meant to be free text, but these would break rule 2, 8 or 14, and escaping or
-  shortening one would change the text. The likeliest is a Windows folder, `C:\sims\`, which is
-  accepted without its last backslash, or with a full stop after it.
+None.
 
 ## Rules that must always hold
 1. No routine is emitted until it has put every hand of zeros and ones in order, and no part of a
@@ -12,16 +9,18 @@
 2. The routine that I'm given, read back and run, orders every hand exactly as insertion sort does.
 3. No tile is lost or made up, and duplicates are kept.
 4. A routine is a straight run of minimum and maximum steps, with no branch or loop. That holds of
-   its text, and of an optimized build for a processor with conditional moves. A bundle's only
-   branch is its chooser's choice by the number of tiles.
+   its text, and of an optimized build, which means `-O1` and up, for a processor with conditional
+   moves. A bundle's only branch is its chooser's choice by the number of tiles.
 5. The same size, seed and budget always give me the same network, on any number of cores.
 6. I get a routine for the size that I asked for. It's never longer than the standard network, or
    longer for a larger budget.
 7. Tens of thousands of candidates and a million hands take seconds. So do ten million hands of
    mixed sizes, and `sort`'s memory doesn't grow with the number of lines.
 8. I can include bundles and guarded routines of any sizes together, in any order and any number of
-   times, from C or C++. They define no name outside a function but those that begin with
-   `SORTNET_` or `sort_hand_`. Including a bundle causes no warning.
+   times, from C or C++. The oldest standard is that of 1999 (C99). They define no name outside a
+   function but those that begin with `SORTNET_` or `sort_hand_`. Including a bundle causes no
+   warning under `-Wall -Wextra -pedantic`. For this rule and rule 4, only GCC on x86-64 has been
+   tried.
 9. A routine that I saved in the unguarded form keeps giving the same answers, if its file is within
    the size limit.
 10. Any file that `check` passes, in either form, sorts every hand when it's compiled, unless a
@@ -35,8 +34,8 @@
 13. A bundle is never used if any of its routines doesn't sort, even one that my input doesn't need.
 14. A note adds only its own line to each routine. With those lines taken out, what's printed is
     byte for byte what the same command prints without the note.
-15. With a file as its input, `sort` never takes its own output for more hands, within the limit that
-    README.md gives.
+15. With a file as its input, `sort` never takes its own output for more hands, within the limit
+    that README.md gives.
 16. Tiles on the two sides of a carriage return are never printed as one hand.
 
 ## Other rules

@@ -1,6 +1,7 @@
 # sortnet
 Searches for a short sorting network for hands of 1 to 16 tiles, checks it on every hand of zeros
 and ones, and prints it as a branch-free C function. It doesn't claim that no network is shorter.
+The promises about compiling have [limits](#limits), and only GCC on x86-64 has been tried.
 
 ## Running it
     $ stet build -o tmp/sortnet
@@ -42,9 +43,9 @@ A routine is a header for a simulator to include. It sorts the hand in place, sm
     #endif
     3 tiles, 3 comparators: the shortest found with seed 1 and budget 1000000
 
-The last line goes to standard error. Routines of any sizes can be included from C or C++, in any
-order and any number of times. Of two for the same size, the first is used. Outside its function, a
-routine defines only names that begin with `SORTNET_` or `sort_hand_`.
+The last line goes to standard error. Routines of any sizes can be included from C (C99 or later) or
+C++, in any order and any number of times. Of two for the same size, the first is used. Outside its
+function, a routine defines only names that begin with `SORTNET_` or `sort_hand_`.
 
 `check`, `sort` and `trial` also read saved routines in the unguarded form, which has no include
 guard and calls its macros `TILE_MIN` and `TILE_MAX`. A file has to be wholly in one form. A
@@ -61,8 +62,8 @@ With `< hands`, `sort` reads only what the file held at the start, whoever adds 
 `sort hands.h < hands >> hands` adds each hand once. Pipes and terminals are read until they end,
 and answered as their lines arrive.
 
-A file that's partly read already, or opened with `<>`, is read until it ends too. If the output goes
-straight to that same file, `sort` refuses with exit code 2, before it writes anything.
+A file that's partly read already, or opened with `<>`, is read until it ends too. If the output
+goes straight to that same file, `sort` refuses with exit code 2, before it writes anything.
 
 ## Bundles
 For hands that grow and shrink, `bundle SIZE` takes a size from 2 to 16, and the options of `search`.
@@ -111,12 +112,16 @@ the output too large to read back. `C:\sims\club` is fine, and `bundle 16` has r
 about 67,000 bytes.
 
 ## Limits
-- Routines are written only in C, which also compiles as C++. The one for a single tile has no
-  steps, so `-Wextra` warns that its parameter is unused.
+- Routines are written only in C, which also compiles as C++. The oldest standard is that of 1999
+  (C99), and `-std=c89` refuses them. Only GCC on x86-64 has been tried.
+- "No warning" means under `-Wall -Wextra -pedantic`. Other flags may give some, as `-Wshadow` does
+  if a global `t`, `h` or `n` is declared first. The routine for a single tile has no steps, so
+  `-Wextra` warns that its parameter is unused.
 - A simulator can't have defined a macro `h` or `t` where it includes a routine, nor `n` where it
   includes a bundle. GCC may warn about a call of a chooser on an array of fewer than SIZE tiles.
 - "Branch-free" is promised of a routine's text, and of an optimized build for a processor with
-  conditional moves. Another build may turn a minimum into a branch, as g++ does at -O0.
+  conditional moves. "Optimized" means `-O1` and up. Another build may turn a minimum into a branch,
+  as g++ does at `-O0` and `-Og`.
 - The file of a routine or a bundle may have at most 1,048,576 bytes. `check`, `sort` and `trial`
   refuse a longer one with exit code 1, using a few megabytes, even if it's a pipe that never ends.
   A file within the limit takes up to about 20 MB, if it has a million blank lines.
@@ -216,13 +221,14 @@ are also checked as they run, such as those in the search.
 
 ## What's only tested
 - That the text means the same to a C compiler as to this tool. Routines of every size are compiled
-  and compared with insertion sort, and their optimized machine code is searched for branches.
+  and compared with insertion sort, and their machine code is searched for branches, as C and C++ at
+  `-O1`, `-O2`, `-O3` and `-Os`.
 - That a compiled chooser sorts the first n tiles, touches no others, and refuses any other n.
   test/chooser.sh tries every size, with each hand next to memory that can't be read or written.
 - That an edited routine or bundle that `check` passes still sorts when it's compiled.
   test/edited.sh tries about 3,500 edits, of both forms of routine and of a bundle.
-- That a bundle with a note compiles without a warning, and sorts. test/noted.sh tries about 250
-  awkward notes.
+- That a bundle with a note compiles without a warning under `-Wall -Wextra -pedantic`, and sorts.
+  test/noted.sh tries about 250 awkward notes.
 - That routines and bundles fit into a simulator. test/included.sh includes random mixes of them
   from C and C++, looks at the names that they define, and sees which routine a chooser calls.
 - That ten million hands of mixed sizes take seconds, and a few megabytes (test/bundled.sh).

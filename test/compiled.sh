@@ -2,8 +2,8 @@
 # Has a C compiler read the routines, as a simulator's would, and tests the code that it makes.
 set -eu
 
-if ! command -v cc > /dev/null; then
-  echo "there's no C compiler" > "$SKIP_FILE"
+if ! command -v cc > /dev/null || ! command -v c++ > /dev/null; then
+  echo "it needs compilers for C and C++" > "$SKIP_FILE"
   exit 0
 fi
 
@@ -51,7 +51,12 @@ for size in $(seq 1 16); do
 done
 
 # The machine code has no conditional jump, as x86-64 and arm64 spell them.
-if grep -E '^[[:space:]]+(j[^m][a-z]*|b\.?(eq|ne|hi|ls|cs|cc|hs|lo|gt|ge|lt|le)|[ct]bn?z)[[:space:]]' routines.s; then
-  echo "a routine was compiled with a branch"
-  exit 1
-fi
+for compiler in 'cc -std=c99' 'c++ -x c++'; do
+  for level in -O1 -O2 -O3 -Os; do
+    $compiler $level -S routines.c
+    if grep -E '^[[:space:]]+(j[^m][a-z]*|b\.?(eq|ne|hi|ls|cs|cc|hs|lo|gt|ge|lt|le)|[ct]bn?z)[[:space:]]' routines.s; then
+      echo "$compiler $level compiled a routine with a branch"
+      exit 1
+    fi
+  done
+done
