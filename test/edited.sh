@@ -51,7 +51,10 @@ try_edit() {
 sed '/SORTNET_HAND/d; /^#endif/d; s/SORTNET_/TILE_/g' guarded.h > unguarded.h
 "$PROGRAM" bundle 3 --budget 0 > bundle.h
 
-for form in guarded unguarded bundle; do
+try_form() {
+  mkdir $form
+  cp $form.h zero_one.c $form
+  cd $form
   for line in $(seq 1 "$(wc -l < $form.h)"); do
     passed=0
     try_edit ''
@@ -67,4 +70,15 @@ for form in guarded unguarded bundle; do
     done
     test $passed -gt 0
   done
+}
+
+# The forms are tried side by side, each in its own folder.
+jobs=
+for form in guarded unguarded bundle; do
+  try_form &
+  jobs="$jobs $!"
 done
+
+failed=0
+for job in $jobs; do wait "$job" || failed=1; done
+exit $failed
