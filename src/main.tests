@@ -59,6 +59,22 @@ test "a routine gives the same answers in either form" with scenarios {
   })
 }
 
+test "a routine in the unguarded form is checked too" with scenarios {
+  wrong = unguarded_three.lines().filter(line => not line.contains("(h[0], h[2])")).join("\n")
+  with_tool(() => {
+    write_file("saved.h", wrong)
+    expect run_command("check saved.h") == rejected("saved.h: it doesn't sort the hand 1 1 0")
+  })
+}
+
+test "a routine may have a byte-order mark and Windows line ends" with scenarios {
+  with_tool(() => {
+    write_file("windows.h", "\u{feff}{own_four.replace("\n", "\r\n")}")
+    expect run_command("check windows.h")
+      == CommandResult { stdout: "4 tiles, 5 comparators: sorts all 16 hands of zeros and ones\n" }
+  })
+}
+
 test "a routine with a wrong guard, or in a mixture of forms, is never used" with scenarios {
   command = each("check", "sort", "trial")
   with_tool(() => {
@@ -117,6 +133,17 @@ test "sort stops at a bad hand, after printing those before it" with scenarios {
       ..rejected("input line 2: expected 3 tiles from 0 to 255"),
       stdout: "1 2 3\n",
     }
+  })
+}
+
+test "with a single routine, sort takes zeros in front of a tile, but no blank line"
+    with scenarios {
+  with_tool(() => {
+    expect run_command("sort three.h", input: "\u{feff}64 0009 9\n255 0 7\n\n3 2 1\n")
+      == CommandResult {
+        ..rejected("input line 3: expected 3 tiles from 0 to 255"),
+        stdout: "9 9 64\n0 7 255\n",
+      }
   })
 }
 
@@ -212,6 +239,15 @@ test "search prints a routine that check accepts and sort can run" with scenario
   })
 }
 
+test "a seed gives the routine that it always has" with scenarios {
+  wires = "01 23 67 45 02 13 57 46 37 04 15 26 35 68 36 58 56 13 78 24 12 34 23 01 45"
+  steps = wires.words().map(pair => (Int(pair[0] - '0'), Int(pair[1] - '0')))
+  with_tool(() => {
+    found = run_command("search 9 --budget 5000 --seed 3")
+    expect "{found.stdout.cut('\n').1 else ""}\n" == routine_for(9, steps)
+  })
+}
+
 test "a hand of one tile needs no steps" with scenarios {
   with_tool(() => {
     write_file("one.h", run_command("search 1").stdout)
@@ -238,6 +274,16 @@ test "trial reports how many hands it compared" with scenarios {
     }
 
     expect run_command("trial three.h --hands -1").exit_code == 2
+  })
+}
+
+test "of two numbers of hands, trial uses the last" with scenarios {
+  counts = "80,001 dealt, 0 with duplicates"
+  with_tool(() => {
+    write_file("one.h", routine_for(1, []))
+    expect run_command("trial one.h --hands 5 --hands 80001") == CommandResult {
+      stdout: "1 tile, 0 comparators: matches insertion sort on every hand ({counts})\n",
+    }
   })
 }
 
@@ -574,6 +620,22 @@ test "a note needs its text, and is only for search and bundle" with scenarios {
   with_tool(() => {
     result = run_command(command, input: "3 2 1\n")
     expect result.exit_code == 2 and result.stdout == "" and result.stderr.contains("--note")
+  })
+}
+
+test "a note that took another option's name is told that it needs a value" with scenarios {
+  command = each("search 3", "bundle 3")
+  (word, message) = each(
+    ("--seed", "--note needs a value after it: TEXT"),
+    ("--budget", "--note needs a value after it: TEXT"),
+    ("--note", "too many arguments for SIZE: expected 1"),
+    ("--seed=4", "too many arguments for SIZE: expected 1"),
+    ("--hands", "too many arguments for SIZE: expected 1"),
+    ("--help", "too many arguments for SIZE: expected 1"),
+  )
+  with_tool(() => {
+    expect run_command("{command} --note {word} 4")
+      == CommandResult { exit_code: 2, stderr: "sortnet: {message} (see --help)\n" }
   })
 }
 
