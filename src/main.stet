@@ -5,10 +5,10 @@ import cores
 import io
 import system
 import ./comments { BadNote, Note }
-import ./hands { Sizes }
 import ./lines
 import ./network { HandSize, Network, TileCount, max_hand_size }
 import ./pieces { Pieces, SortedPiece, SpareBuffers, Spares }
+import ./reports { Rejected }
 import ./routine
 import ./search { Budget }
 import ./standard
@@ -86,9 +86,6 @@ claim never uses Stdout except [run, cli.read, cli.report]
 claim never uses files except [io.read_text, io.stat]
 claim before io.read_text(_, max_bytes) { max_bytes == 1_048_576 }
 
-// A routine or a hand that's wrong.
-type Rejected { message: Text }
-
 // `sort` would write to the file that it reads, without knowing where its hands end.
 type SameFile {}
 
@@ -111,7 +108,7 @@ fn print_shortest(hand_size: HandSize, options: SearchOptions) {
 
   note = Note(options.typed_note())
   verified = find_shortest(hand_size, options)
-  summary = summarize(verified.network, options)
+  summary = reports.shortest(verified.network, options.budget, options.seed)
   print_within_limit(routine.emit(verified, "{summary}.", note))
   io.print_error(summary)
 }
@@ -124,7 +121,7 @@ fn print_bundle(size: BundleSize, options: SearchOptions) {
     invariant every at, found in routines { is_answer_for(found.0.network, at + 2) }
 
     verified = find_shortest(hand_size, options)
-    remark = "{summarize(verified.network, options)}."
+    remark = "{reports.shortest(verified.network, options.budget, options.seed)}."
     routines.push((verified, remark))
   }
 
@@ -135,7 +132,9 @@ fn print_bundle(size: BundleSize, options: SearchOptions) {
     and networks.size == size - 1
     and every at, network in networks { is_answer_for(network, at + 2) }
   print_within_limit(text)
-  for (verified, _) in routines { io.print_error(summarize(verified.network, options)) }
+  for (verified, _) in routines {
+    io.print_error(reports.shortest(verified.network, options.budget, options.seed))
+  }
 }
 
 // What's printed has to be small enough to read back, and only a note can make it too large.
@@ -149,10 +148,6 @@ fn find_shortest(hand_size: HandSize, options: SearchOptions) -> Verified {
 
   found = search.search(hand_size, options.budget, options.seed, cores.count())
   zero_one.verify(found) catch e { panic("the search's winner is wrong: {e}") }
-}
-
-fn summarize(network: Network, options: SearchOptions) -> Text {
-  "{describe(network)}: the shortest found with seed {options.seed} and budget {options.budget}"
 }
 
 // Every command that uses a routine checks it first, since its file may have been edited.
@@ -191,10 +186,7 @@ fn check(file: cli.File) {
   claim before io.write_stdout(_) { load(file) returned _ }
 
   var report = ""
-  for verified in load(file).routines {
-    inputs = (1 << verified.network.hand_size).with_commas()
-    report.add("{describe(verified.network)}: sorts all {inputs} hands of zeros and ones\n")
-  }
+  for verified in load(file).routines { report.add("{reports.passed_check(verified.network)}\n") }
 
   io.write_stdout(report)
 }
@@ -254,19 +246,13 @@ fn print_piece(piece: SortedPiece, edit hand_count: Int) {
   }
 
   // A line is blamed only once the hands before it have been written, with none lost.
-  claim before bad_hand(_, _) {
+  claim before reports.bad_hand(_, _) {
     piece.sorted.stopped and Stdout.write called and last Stdout.flush returned :done
   }
 
   hand_count += piece.sorted.hands
   io.with_stdout(add => add(piece.buffer[..piece.sorted.size]))
-  if piece.sorted.stopped { fail bad_hand(hand_count + 1, piece.sizes) }
-}
-
-fn bad_hand(line_number: Int, sizes: Sizes) -> Rejected {
-  most = sizes.most.with_noun("tile", "tiles")
-  tiles = if sizes.fewest == 0 { "up to {most}" } else { most }
-  Rejected { message: "input line {line_number}: expected {tiles} from 0 to 255" }
+  if piece.sorted.stopped { fail reports.bad_hand(hand_count + 1, piece.sizes) }
 }
 
 fn run_trial(file: cli.File, options: TrialOptions) {
@@ -280,17 +266,10 @@ fn run_trial(file: cli.File, options: TrialOptions) {
       panic("a verified routine is wrong: {e}")
     }
 
-    counts =
-      "{tally.hands.with_commas()} dealt, {tally.with_duplicates.with_commas()} with duplicates"
-    report.add("{describe(verified.network)}: matches insertion sort on every hand ({counts})\n")
+    report.add("{reports.passed_trial(verified.network, tally)}\n")
   }
 
   io.write_stdout(report)
-}
-
-fn describe(network: Network) -> Text {
-  tiles = network.hand_size.with_noun("tile", "tiles")
-  "{tiles}, {network.comparators.size.with_noun("comparator", "comparators")}"
 }
 
 fn run(command: Command) {
