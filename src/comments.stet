@@ -13,7 +13,6 @@ pub table BadNote | reason: LogLine {
   line_break      | "has a line break, which would end its comment"
   joins_next_line | "ends in a backslash or ??/, so C would join the next line to its comment"
   open_direction  | "leaves an invisible text-direction control open, which GCC would warn of"
-  too_long        | "is too long: a routine's file may have at most 1,048,576 bytes"
 }
 
 // A note is kept exactly, or else refused.

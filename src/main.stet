@@ -10,12 +10,11 @@ import ./network { HandSize, Network, TileCount, max_hand_size }
 import ./pieces { Pieces, SortedPiece, SpareBuffers, Spares }
 import ./reports { Rejected }
 import ./routine
+import ./routine_file { NoteTooLong, load }
 import ./search { Budget }
 import ./standard
 import ./trial { HandCount }
 import ./zero_one { Verified }
-
-const max_routine_bytes = 1_048_576
 
 type BundleSize = Int where routine.smallest_in_bundle <= it <= max_hand_size
 
@@ -89,9 +88,6 @@ claim before io.read_text(_, max_bytes) { max_bytes == 1_048_576 }
 // `sort` would write to the file that it reads, without knowing where its hands end.
 type SameFile {}
 
-// A file's routines, smallest first, and the fewest tiles that `sort` takes with them.
-type Loaded { routines: List<Verified>, fewest_tiles: TileCount }
-
 // std/cli escapes some of an argument's bytes, and a note needs those that were typed.
 fn SearchOptions.typed_note(self) -> List<u8> {
   if @note is some(argument) { system.raw_name_bytes(argument.text()) } else { [] }
@@ -109,7 +105,7 @@ fn print_shortest(hand_size: HandSize, options: SearchOptions) {
   note = Note(options.typed_note())
   verified = find_shortest(hand_size, options)
   summary = reports.shortest(verified.network, options.budget, options.seed)
-  print_within_limit(routine.emit(verified, "{summary}.", note))
+  routine_file.print(routine.emit(verified, "{summary}.", note))
   io.print_error(summary)
 }
 
@@ -131,16 +127,10 @@ fn print_bundle(size: BundleSize, options: SearchOptions) {
   prove routine.read(text) returns :bundle(networks)
     and networks.size == size - 1
     and every at, network in networks { is_answer_for(network, at + 2) }
-  print_within_limit(text)
+  routine_file.print(text)
   for (verified, _) in routines {
     io.print_error(reports.shortest(verified.network, options.budget, options.seed))
   }
-}
-
-// What's printed has to be small enough to read back, and only a note can make it too large.
-fn print_within_limit(text: Str) {
-  if text.size > max_routine_bytes { fail BadNote.too_long }
-  io.write_stdout(text)
 }
 
 fn find_shortest(hand_size: HandSize, options: SearchOptions) -> Verified {
@@ -148,38 +138,6 @@ fn find_shortest(hand_size: HandSize, options: SearchOptions) -> Verified {
 
   found = search.search(hand_size, options.budget, options.seed, cores.count())
   zero_one.verify(found) catch e { panic("the search's winner is wrong: {e}") }
-}
-
-// Every command that uses a routine checks it first, since its file may have been edited.
-fn load(file: cli.File) -> Loaded {
-  claim if succeeds {
-    any io.read_text(path, _) returned text {
-      path == file.path()
-        and routine.read(text) returns contents
-        and result.routines.map(verified => verified.network) == contents.networks()
-        and result.fewest_tiles == if contents is :single(network) { network.hand_size } else { 0 }
-    }
-  }
-
-  text = io.read_text(file.path(), max_routine_bytes) catch io.Error { reason: :too_large, .. } {
-    rule = "a routine's file may have at most {max_routine_bytes.with_commas()} bytes"
-    fail Rejected { message: "{file.text()}: too large: {rule}" }
-  }
-
-  verify_all(routine.read(text)) catch e { fail Rejected { message: "{file.text()}: {e}" } }
-}
-
-fn verify_all(contents: routine.Contents) -> Loaded {
-  match contents {
-    :single(network) => Loaded {
-      routines: [zero_one.verify(network)],
-      fewest_tiles: network.hand_size,
-    }
-    :bundle(networks) => Loaded {
-      routines: networks.map(network => zero_one.verify(network)),
-      fewest_tiles: 0,
-    }
-  }
 }
 
 fn check(file: cli.File) {
@@ -328,6 +286,8 @@ fn main() -> u8 {
     return match e {
       Rejected(rejected) => io.report(1, "sortnet: {system.unquoted_line(rejected.message)}")
       BadNote(bad) => io.report(2, "sortnet: --note {bad.reason}")
+      NoteTooLong(_) =>
+        io.report(2, "sortnet: --note is too long: {system.unquoted_line(routine_file.size_rule)}")
       SameFile(_) => io.report(
         2,
         "sortnet: standard input and output are the same file, so sort could read its own hands",
