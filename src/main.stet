@@ -12,6 +12,7 @@ import ./reports { Rejected }
 import ./routine
 import ./routine_file { NoteTooLong, load }
 import ./search { Budget }
+import ./source { SameFile, Source }
 import ./standard
 import ./trial { HandCount }
 import ./zero_one { Verified }
@@ -84,9 +85,6 @@ claim never uses Stdout except [run, cli.read, cli.report]
 // Naming the wrong file can't fill memory, since every read of a file is given the owner's limit.
 claim never uses files except [io.read_text, io.stat]
 claim before io.read_text(_, max_bytes) { max_bytes == 1_048_576 }
-
-// `sort` would write to the file that it reads, without knowing where its hands end.
-type SameFile {}
 
 // std/cli escapes some of an argument's bytes, and a note needs those that were typed.
 fn SearchOptions.typed_note(self) -> List<u8> {
@@ -165,8 +163,7 @@ fn sort(file: cli.File) {
 
   loaded = load(file)
   largest = loaded.routines.last() else panic("a file has at least one routine")
-  input = Pieces.new()
-  if input.unread is none and writes_to_input_file() { fail SameFile {} }
+  input = Pieces.new(Source.open())
 
   with Spares = SpareBuffers.new() {
     _ = cores.fold_stream(
@@ -181,13 +178,6 @@ fn sort(file: cli.File) {
       },
     )
   }
-}
-
-// A terminal or a socket may be both input and output, and doesn't give back what it's sent. Where
-// the system won't describe the two streams, there's no telling, and that mustn't stop a sort.
-fn writes_to_input_file() -> Bool {
-  (input, output) = (io.stat("/dev/stdin"), io.stat("/dev/stdout")) catch _ { return false }
-  input is some(from) and output is some(to) and from.kind is :file and from.is_same_file(to)
 }
 
 fn print_piece(piece: SortedPiece, edit hand_count: Int) {

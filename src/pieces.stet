@@ -1,8 +1,8 @@
 // Reads standard input in pieces that hold whole lines, for the cores to share.
-import io
 import ./hands { Sizes }
 import ./lines { Sorted }
 import ./network { TileCount }
+import ./source { Source, bytes_read, counts_down }
 import ./zero_one { Verified }
 
 const read_size = 1 << 17
@@ -50,10 +50,9 @@ pub fn SpareBuffers.borrow(edit self) -> List<u8> { @buffers.pop() else [] }
 pub fn SpareBuffers.give_back(edit self, take buffer: List<u8>) { @buffers.push(buffer) }
 
 // `unfinished` is the start of a line whose end hasn't been read yet, and `arrived` is all that the
-// latest call of `next` read. `unread` is how much is left of a file, as it was at the start, since
-// what's added to it later may be sort's own output. It's none if the input's size isn't known.
+// latest call of `next` read.
 pub type Pieces {
-  pub readonly unread: Size?,
+  source: Source,
   unfinished: List<u8> = [],
   is_first: Bool = true,
   has_ended: Bool = false,
@@ -61,11 +60,10 @@ pub type Pieces {
 }
   claim not @has_ended or @unfinished.is_empty()
 
-pub fn Pieces.new() -> Pieces {
-  claim last Stdin.stat_file returned answer
-    and if answer is :ok(file) { result.unread == file.size } else { result.unread is none }
+pub fn Pieces.new(take source: Source) -> Pieces {
+  claim result.source == old source
 
-  Pieces { unread: if Stdin.stat_file() is :ok(file) { Size(file.size) } else { none } }
+  Pieces { source }
 }
 
 // Returns the lines that have arrived, or none at the end of the input. The last line is given a
@@ -85,8 +83,10 @@ pub fn Pieces.next(edit self) -> Piece? {
 
   claim if succeeds { @arrived.size == bytes_read() }
   claim if succeeds and result is not none { not @is_first }
-  claim if succeeds and @has_ended { old @has_ended or last read_into(_, _) returned 0 }
-  claim if succeeds { counts_down(old @unread, @unread, bytes_read()) }
+  claim if succeeds and @has_ended { old @has_ended or last Source.read_into(_, _) returned 0 }
+  claim if succeeds {
+    counts_down(old @source.unread, @source.unread, bytes_read())
+  }
 
   @arrived = proof_only([])
   if @has_ended { return none }
@@ -97,10 +97,11 @@ pub fn Pieces.next(edit self) -> Piece? {
   @unfinished.clear()
   loop {
     invariant size <= buffer.size and buffer[..size] == carried + @arrived
-    invariant @arrived.size == bytes_read() and counts_down(old @unread, @unread, bytes_read())
+    invariant @arrived.size == bytes_read()
+      and counts_down(old @source.unread, @source.unread, bytes_read())
 
     if size == buffer.size { buffer.grow_by(read_size, 0) }
-    count = read_into(edit buffer[size..], edit @unread)
+    count = @source.read_into(edit buffer[size..])
     @arrived = proof_only(@arrived + buffer[size..size + count])
     if count == 0 {
       @has_ended = true
@@ -127,38 +128,4 @@ pub fn Pieces.next(edit self) -> Piece? {
 spec fn tidied(bytes: [u8], is_start: Bool, is_end: Bool) -> List<u8> {
   ended = if is_end { bytes + ['\n'] } else { bytes }
   if is_start and ended.starts_with(byte_order_mark) { [' ', ' ', ' '] + ended[3..] } else { ended }
-}
-
-// How many bytes standard input has given to this call.
-spec fn bytes_read() -> Int {
-  Stdin.read_into.calls.sum(call => if call.result is some(:ok(count)) { count } else { 0 })
-}
-
-// Every byte of a file comes off what's left of it, so no more is read than it held at the start.
-spec fn counts_down(before: Size?, after: Size?, count: Int) -> Bool {
-  if before is some(had) { after is some(left) and left == had - count } else { after is none }
-}
-
-// Returns the number of bytes, which is 0 only at the end of the input.
-fn read_into(edit buffer: [u8], edit unread: Size?) -> Size {
-  claim if succeeds {
-    result == bytes_read() and counts_down(old unread, unread, result)
-  }
-
-  claim if succeeds {
-    result <= buffer.size and (result > 0 or unread == 0 or Stdin.read_into returned :closed)
-  }
-
-  if unread == 0 { return 0 }
-  most = min(buffer.size, unread else buffer.size)
-  count = match Stdin.read_into(edit buffer[..most]) {
-    :ok(count) => count
-    :closed => 0
-    :failed(reason) => fail io.error("standard input", reason)
-    :canceled => fail io.error("standard input", :canceled)
-    :timed_out | :malformed => fail io.error("standard input", :busy)
-  }
-
-  if edit unread is some(left) { left -= count }
-  count
 }

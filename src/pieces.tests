@@ -1,12 +1,13 @@
+import io
 import sim
-import system { FakeStdin, FileTime, Stat }
+import system { FakeDisk, FakeStdin, FileTime, Stat }
 
-with Spares = SpareBuffers.new()
+with Spares = SpareBuffers.new(), Fs, Disk, FileInfo, FileControl = FakeDisk.new()
 
 // Buffers are given back, so later pieces start out with earlier ones' bytes.
 fn read_pieces() -> List<u8> {
-  var source = Pieces.new(), all = List<u8>()
-  while source.next() is some(piece) {
+  var pieces = Pieces.new(Source.open()), all = List<u8>()
+  while pieces.next() is some(piece) {
     expect piece.buffer[..piece.size].ends_with("\n")
     all.extend(piece.buffer[..piece.size])
     Spares.give_back(piece.buffer)
@@ -35,10 +36,10 @@ test "a last line that just fills the buffer still gets its newline" {
 
 test "a read that goes wrong isn't taken for the end, so half a line is never sorted"
     with Stdin = FakeStdin.new("1 2\n3 4") {
-  var source = Pieces.new()
-  expect source.next()?.size == 4
+  var pieces = Pieces.new(Source.open())
+  expect pieces.next()?.size == 4
   Stdin.read_into.answer_next(each(:failed(:denied), :canceled, :timed_out, :malformed))
-  expect source.next() fails io.Error { .. }
+  expect pieces.next() fails io.Error { .. }
 }
 
 // Standard input from a file, which has more added to it before each read. A read may stop
