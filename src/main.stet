@@ -5,14 +5,14 @@ import cores
 import io
 import system
 import ./comments { BadNote, Note }
-import ./lines
-import ./network { HandSize, Network, TileCount, max_hand_size }
-import ./pieces { Pieces, SortedPiece, SpareBuffers, Spares }
+import ./network { HandSize, Network, max_hand_size }
+import ./pieces
+import ./pipeline
 import ./reports { Rejected }
 import ./routine
 import ./routine_file { NoteTooLong, load }
 import ./search { Budget }
-import ./source { SameFile, Source }
+import ./source { SameFile }
 import ./standard
 import ./trial { HandCount }
 import ./zero_one { Verified }
@@ -147,60 +147,18 @@ fn check(file: cli.File) {
   io.write_stdout(report)
 }
 
-// Reading, sorting and printing overlap, since each piece of the input goes to whichever core is
-// free. A bundle's largest routine sorts the shorter hands too, which are padded for it.
 fn sort(file: cli.File) {
-  // Only pieces of the input are sorted, and only with the file's largest routine and its sizes.
-  claim before pieces.Piece.sort(piece, _, _) {
-    any Pieces.next(_) returned some(next) { next == piece }
-  }
-
+  // Hands are sorted only with the file's largest routine and its sizes.
   claim before pieces.Piece.sort(_, used, fewest) {
     any load(_) returned loaded {
       loaded.routines.last()?.network == used.network and loaded.fewest_tiles == fewest
     }
   }
 
+  // A bundle's largest routine sorts the shorter hands too, which are padded for it.
   loaded = load(file)
   largest = loaded.routines.last() else panic("a file has at least one routine")
-  input = Pieces.new(Source.open())
-
-  with Spares = SpareBuffers.new() {
-    _ = cores.fold_stream(
-      input,
-      Pieces.next,
-      :in_order,
-      0,
-      (take piece) => piece.sort(largest, loaded.fewest_tiles),
-      (edit hand_count, take piece) => {
-        print_piece(piece, edit hand_count)
-        piece.give_back()
-      },
-    )
-  }
-}
-
-fn print_piece(piece: SortedPiece, edit hand_count: Int) {
-  // It prints the piece's hands once, each in order, and fails if a line wasn't a hand.
-  claim before Stdout.write(bytes) {
-    lines.is_outcome(piece.sorted, bytes, piece.given, piece.sizes)
-  }
-
-  claim Stdout.write.calls.size <= 1
-  claim if succeeds {
-    not piece.sorted.stopped
-      and io.printed() is some(bytes)
-      and lines.is_outcome(piece.sorted, bytes, piece.given, piece.sizes)
-  }
-
-  // A line is blamed only once the hands before it have been written, with none lost.
-  claim before reports.bad_hand(_, _) {
-    piece.sorted.stopped and Stdout.write called and last Stdout.flush returned :done
-  }
-
-  hand_count += piece.sorted.hands
-  io.with_stdout(add => add(piece.buffer[..piece.sorted.size]))
-  if piece.sorted.stopped { fail reports.bad_hand(hand_count + 1, piece.sizes) }
+  pipeline.sort_input(largest, loaded.fewest_tiles)
 }
 
 fn run_trial(file: cli.File, options: TrialOptions) {
@@ -222,8 +180,12 @@ fn run_trial(file: cli.File, options: TrialOptions) {
 
 fn run(command: Command) {
   // `sort` prints only its pieces, and the other commands only by `write_stdout`.
-  claim never uses Stdout except [io.write_stdout, print_piece]
-  claim if command is :sort(_) { io.write_stdout never called } else { print_piece never called }
+  claim never uses Stdout except [io.write_stdout, pipeline.print_piece]
+  claim if command is :sort(_) {
+    io.write_stdout never called
+  } else {
+    pipeline.print_piece never called
+  }
 
   // Those print one answer, and succeed only if they have.
   claim io.write_stdout.calls.size <= 1
