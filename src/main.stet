@@ -4,45 +4,19 @@ import cli
 import cores
 import io
 import system
+import ./command_line { BundleSize, Command, SearchOptions, TrialOptions }
 import ./comments { BadNote, Note }
-import ./network { HandSize, Network, max_hand_size }
+import ./network { HandSize, Network }
 import ./pieces
 import ./pipeline
 import ./reports { Rejected }
 import ./routine
 import ./routine_file { NoteTooLong, load }
-import ./search { Budget }
+import ./search
 import ./source { SameFile }
 import ./standard
-import ./trial { HandCount }
+import ./trial
 import ./zero_one { Verified }
-
-type BundleSize = Int where routine.smallest_in_bundle <= it <= max_hand_size
-
-// Finds short sorting networks for hands of up to 16 tiles, and writes them as C.
-type Command =
-  | search(size: HandSize, SearchOptions)  // print the shortest routine that a search finds
-  // print a routine for each size from 2 to SIZE, and a function that chooses among them
-  | bundle(size: BundleSize, SearchOptions)
-  | check(routine: cli.File)  // run a routine on every hand of zeros and ones
-  | sort(routine: cli.File)   // sort the hands on standard input, one to a line
-  // compare a routine with insertion sort on made-up hands
-  | trial(routine: cli.File, TrialOptions)
-
-data SearchOptions {
-  budget: Budget = 1_000_000,  // how many candidates to try
-  seed: u64 = 1,               // chooses the mutations
-  note: cli.AnyText?,          // one line of your own, for a comment in each routine
-}
-
-data TrialOptions {
-  hands: HandCount = 1_000_000,  // how many hands to deal
-  seed: u64 = 1,                 // chooses the hands
-}
-
-Command is cli.Cli
-SearchOptions is cli.Cli { note as "--note TEXT" }
-TrialOptions is cli.Cli
 
 // What `search` prints reads back as a network that sorts hands of the size on the command line,
 // and is no longer than the standard one.
@@ -85,11 +59,6 @@ claim never uses Stdout except [run, cli.read, cli.report]
 // Naming the wrong file can't fill memory, since every read of a file is given the owner's limit.
 claim never uses files except [io.read_text, io.stat]
 claim before io.read_text(_, max_bytes) { max_bytes == 1_048_576 }
-
-// std/cli escapes some of an argument's bytes, and a note needs those that were typed.
-fn SearchOptions.typed_note(self) -> List<u8> {
-  if @note is some(argument) { system.raw_name_bytes(argument.text()) } else { [] }
-}
 
 fn print_shortest(hand_size: HandSize, options: SearchOptions) {
   // All that's printed is a routine from `emit`, which takes only a verified network.
@@ -208,31 +177,8 @@ fn run(command: Command) {
   }
 }
 
-// std/cli gives the range only for a size that fits in an Int.
-fn with_bundle_range(take e: cli.Error) -> cli.Error {
-  is_bundle_size = e.command == "bundle" and "{e.name}" == "SIZE"
-  is_wrong = e.reason is :bad_number | :invalid
-  if is_bundle_size and is_wrong { cli.invalid("sortnet", "SIZE must be 2 to 16") } else { e }
-}
-
-// A note may start with a dash, so in `--note --seed 4`, std/cli only sees that the 4 is left over.
-fn with_missing_note(take e: cli.Error) -> cli.Error {
-  if e.reason is not :too_many { return e }
-
-  words = Env.args()
-  for at in 1..words.size {
-    if words[at - 1] == "--note" and (words[at] == "--budget" or words[at] == "--seed") {
-      return cli.invalid("sortnet", "--note needs a value after it: TEXT")
-    }
-  }
-
-  e
-}
-
 fn main() -> u8 {
-  command = cli.read<Command>("sortnet") catch e {
-    return cli.report(with_bundle_range(with_missing_note(e)))
-  }
+  command = command_line.read() catch e { return cli.report(e) }
 
   run(command) catch e {
     return match e {
