@@ -5,8 +5,22 @@ part proofs/hands
 
 import ./network { HandSize, Tile, TileCount }
 
-// How many tiles a line may have.
-pub data Sizes { fewest: TileCount, most: HandSize }
+// How many tiles a line may have. A single routine takes exactly its size, and a bundle takes any
+// number up to its own, including none.
+pub type Sizes = exactly(HandSize) | up_to(HandSize)
+
+pub inline fn Sizes.most(self) -> HandSize {
+  match self {
+    :exactly(size) | :up_to(size) => size
+  }
+}
+
+pub inline fn Sizes.fewest(self) -> TileCount {
+  match self {
+    :exactly(size) => size
+    :up_to(_) => 0
+  }
+}
 
 // Reads a line into the start of `hand`, and returns the number of tiles. Returns none if there are
 // too many, if a word isn't a tile, or if one comes after a carriage return.
@@ -63,7 +77,10 @@ pub spec fn ends_at_return(line: [u8]) -> Bool {
 }
 
 pub spec fn is_allowed(line: [u8], sizes: Sizes) -> Bool {
-  is_hand(line) and sizes.fewest <= line.word_list().size <= sizes.most
+  is_hand(line) and match sizes {
+    :exactly(size) => line.word_list().size == size
+    :up_to(size) => line.word_list().size <= size
+  }
 }
 
 pub spec fn tiles_in(line: [u8]) -> List<Tile> { line.word_list().map(word => tile_of(word)) }

@@ -36,17 +36,13 @@ type Counts = [TileCount; column_count]
 data Line { size: Size, tile_count: TileCount }
 
 // Overwrites the start of the text with its hands in order, as far as the first line that isn't a
-// hand or has no newline. A hand has from `fewest` tiles up to the size of the network.
-pub fn sort(verified: Verified, fewest: TileCount, edit text: [u8]) -> Sorted {
-  claim result.size <= text.size and is_outcome(result, text[..result.size], old text, Sizes {
-    fewest,
-    most: verified.network.hand_size,
-  })
-
+// hand or has no newline.
+pub fn sort(verified: Verified, sizes: Sizes, edit text: [u8]) -> Sorted {
+  require sizes.most() == verified.network.hand_size
+  claim result.size <= text.size and is_outcome(result, text[..result.size], old text, sizes)
   claim never panics
   claim terminates
 
-  sizes = Sizes { fewest, most: verified.network.hand_size }
   spec given = text
   spec all = given.parts('\n')
   var tiles = columns.empty(), counts: Counts = [0; column_count]
@@ -71,7 +67,7 @@ pub fn sort(verified: Verified, fewest: TileCount, edit text: [u8]) -> Sorted {
     prove every column in 0..count {
       hand_in(tiles, column, counts[column]) == tiles_in(batch[column]).sorted()
     } by {
-      sorting.padding_stays_behind(dealt, tiles, column, counts[column], sizes.most)
+      sorting.padding_stays_behind(dealt, tiles, column, counts[column], sizes.most())
     }
 
     proof prints_sorted_lines(tiles, counts, batch, sizes)
@@ -153,7 +149,9 @@ inline fn read_usual_line(
   starts = run_starts(digits)
   unusual = unusual_bytes(line, digits, spaces, too_large)
   tile_count = starts.count_ones()
-  if newlines == 0 or unusual != 0 or not (sizes.fewest <= tile_count <= sizes.most) { return none }
+  if newlines == 0 or unusual != 0 or not (sizes.fewest() <= tile_count <= sizes.most()) {
+    return none
+  }
 
   end = masks.first_set_bit(newlines)
   prove every k in 0..64 { not has_bit(unusual, k) }
@@ -172,7 +170,7 @@ inline fn read_usual_line(
   }
 
   prove marks_words(starts, window[..end], 0)
-  take_tiles(proof_only(window[..end]), starts, numbers, sizes.most, column, edit tiles)
+  take_tiles(proof_only(window[..end]), starts, numbers, sizes.most(), column, edit tiles)
   Line { size: end + 1, tile_count }
 }
 
@@ -302,9 +300,9 @@ fn read_any_line(text: [u8], sizes: Sizes, column: Column, edit tiles: Columns) 
 
   end = try text.find('\n')
   var hand = [padding; max_hand_size]
-  tile_count = try hands.parse(text[..end], edit hand[..sizes.most])
-  if tile_count < sizes.fewest { return none }
-  for wire in 0..sizes.most { tiles[wire][column] = hand[wire] }
+  tile_count = try hands.parse(text[..end], edit hand[..sizes.most()])
+  if tile_count < sizes.fewest() { return none }
+  for wire in 0..sizes.most() { tiles[wire][column] = hand[wire] }
   Line { size: end + 1, tile_count }
 }
 
@@ -420,7 +418,7 @@ spec fn has_read(
     and size == all[..count].sum(line => line.size + 1)
     and are_hands(all[..count], sizes)
     and every column in 0..count {
-      holds_line(tiles, column, counts[column], sizes.most, all[column])
+      holds_line(tiles, column, counts[column], sizes.most(), all[column])
     }
 }
 
@@ -444,7 +442,7 @@ spec fn is_read(text: [u8], line: Line, sizes: Sizes, tiles: Columns, column: Co
     and text[end] == '\n'
     and (every k in 0..end { text[k] != '\n' })
     and is_allowed(text[..end], sizes)
-    and holds_line(tiles, column, line.tile_count, sizes.most, text[..end])
+    and holds_line(tiles, column, line.tile_count, sizes.most(), text[..end])
 }
 
 // The column has the line's tiles, and then padding.

@@ -3,10 +3,10 @@ import ./standard
 
 // The plain version reads, sorts and prints one line at a time, with no network and no padding.
 fn plain_sort(sizes: Sizes, text: Str) -> (Text, Sorted) {
-  var hand = List.filled(sizes.most, Tile(0)), output = "", count = 0, rest = text
+  var hand = List.filled(sizes.most(), Tile(0)), output = "", count = 0, rest = text
   while rest.cut('\n') is (line, some(after))
       and hands.parse(line, edit hand) is some(size)
-      and size >= sizes.fewest {
+      and (sizes is :up_to(_) or size == hand.size) {
     sorting.insertion_sort(edit hand[..size])
     hands.format(hand[..size], edit output)
     output.push('\n')
@@ -19,10 +19,10 @@ fn plain_sort(sizes: Sizes, text: Str) -> (Text, Sorted) {
 // Tries the text as hands of just this size, and as hands of any size up to it.
 fn expect_same_as_plain(most: HandSize, text: Str) {
   verified = zero_one.verify(standard.pairwise(most))
-  for fewest in [TileCount(most), 0] {
+  for sizes in [Sizes.exactly(most), :up_to(most)] {
     var buffer = copy text.bytes
-    sorted = sort(verified, fewest, edit buffer)
-    expect (buffer[..sorted.size].utf8_lossy(), sorted) == plain_sort(Sizes { fewest, most }, text)
+    sorted = sort(verified, sizes, edit buffer)
+    expect (buffer[..sorted.size].utf8_lossy(), sorted) == plain_sort(sizes, text)
   }
 }
 
@@ -85,7 +85,7 @@ test "a carriage return anywhere in a line stops the sort, unless only space fol
     line = "{" ".repeat(indent)}200 31\t4 \r "
     for at in 0..=line.size {
       var buffer = concat(["2 1\n{line[..at]}\r{line[at..]}\n", "\n".repeat(70)])
-      sorted = sort(verified, 0, edit buffer)
+      sorted = sort(verified, :up_to(16), edit buffer)
       is_hand = at > indent + 7
       expect sorted.stopped == not is_hand
       expect buffer[..sorted.size].utf8_lossy()

@@ -118,16 +118,16 @@ fn check(file: cli.File) {
 
 fn sort(file: cli.File) {
   // Hands are sorted only with the file's largest routine and its sizes.
-  claim before pieces.Piece.sort(_, used, fewest) {
+  claim before pieces.Piece.sort(_, used, sizes) {
     any load(_) returned loaded {
-      loaded.routines.last()?.network == used.network and loaded.fewest_tiles == fewest
+      loaded.routines.last()?.network == used.network and loaded.sizes == sizes
     }
   }
 
   // A bundle's largest routine sorts the shorter hands too, which are padded for it.
   loaded = load(file)
   largest = loaded.routines.last() else panic("a file has at least one routine")
-  pipeline.sort_input(largest, loaded.fewest_tiles)
+  pipeline.sort_input(largest, loaded.sizes)
 }
 
 fn run_trial(file: cli.File, options: TrialOptions) {

@@ -1,7 +1,6 @@
 // Reads standard input in pieces that hold whole lines, for the cores to share.
 import ./hands { Sizes }
 import ./lines { Sorted }
-import ./network { TileCount }
 import ./source { Source, bytes_read, counts_down }
 import ./zero_one { Verified }
 
@@ -21,18 +20,13 @@ pub type SortedPiece {
   claim @sorted.size <= @buffer.size
     and lines.is_outcome(@sorted, @buffer[..@sorted.size], @given, @sizes)
 
-pub fn Piece.sort(take self, verified: Verified, fewest: TileCount) -> SortedPiece {
-  claim result.given == (old @buffer)[..old @size]
-    and result.sizes == Sizes { fewest, most: verified.network.hand_size }
+pub fn Piece.sort(take self, verified: Verified, sizes: Sizes) -> SortedPiece {
+  require sizes.most() == verified.network.hand_size
+  claim result.given == (old @buffer)[..old @size] and result.sizes == sizes
 
   spec given = @buffer[..@size]
-  sorted = lines.sort(verified, fewest, edit @buffer[..@size])
-  SortedPiece {
-    buffer: take @buffer,
-    sorted,
-    sizes: Sizes { fewest, most: verified.network.hand_size },
-    given: proof_only(given),
-  }
+  sorted = lines.sort(verified, sizes, edit @buffer[..@size])
+  SortedPiece { buffer: take @buffer, sorted, sizes, given: proof_only(given) }
 }
 
 pub fn SortedPiece.give_back(take self) { Spares.give_back(take @buffer) }

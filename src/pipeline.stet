@@ -2,14 +2,16 @@
 // each piece of the input goes to whichever core is free.
 import cores
 import io
+import ./hands { Sizes }
 import ./lines
-import ./network { TileCount }
 import ./pieces { Pieces, SortedPiece, SpareBuffers, Spares }
 import ./reports
 import ./source { Source }
 import ./zero_one { Verified }
 
-pub fn sort_input(verified: Verified, fewest: TileCount) {
+pub fn sort_input(verified: Verified, sizes: Sizes) {
+  require sizes.most() == verified.network.hand_size
+
   // Only pieces of the input are sorted.
   claim before pieces.Piece.sort(piece, _, _) {
     any Pieces.next(_) returned some(next) { next == piece }
@@ -22,7 +24,7 @@ pub fn sort_input(verified: Verified, fewest: TileCount) {
       Pieces.next,
       :in_order,
       0,
-      (take piece) => piece.sort(verified, fewest),
+      (take piece) => piece.sort(verified, sizes),
       (edit hand_count, take piece) => {
         print_piece(piece, edit hand_count)
         piece.give_back()

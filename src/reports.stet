@@ -23,8 +23,11 @@ pub fn passed_trial(network: Network, tally: Tally) -> Text {
 }
 
 pub fn bad_hand(line_number: Int, sizes: Sizes) -> Rejected {
-  most = sizes.most.with_noun("tile", "tiles")
-  tiles = if sizes.fewest == 0 { "up to {most}" } else { most }
+  tiles = match sizes {
+    :exactly(size) => size.with_noun("tile", "tiles")
+    :up_to(size) => "up to {size.with_noun("tile", "tiles")}"
+  }
+
   Rejected { message: "input line {line_number}: expected {tiles} from 0 to 255" }
 }
 

@@ -1,7 +1,7 @@
 // Loads the file of a routine or a bundle, and prints a new one, within one limit on its size.
 import cli
 import io
-import ./network { TileCount }
+import ./hands { Sizes }
 import ./reports { Rejected }
 import ./routine
 import ./zero_one { Verified }
@@ -10,8 +10,9 @@ const max_bytes = 1_048_576
 
 pub const size_rule = "a routine's file may have at most {max_bytes.with_commas()} bytes"
 
-// A file's routines, smallest first, and the fewest tiles that `sort` takes with them.
-pub type Loaded { pub readonly routines: List<Verified>, pub readonly fewest_tiles: TileCount }
+// A file's routines, smallest first, and the sizes of hand that `sort` takes with them.
+pub type Loaded { pub readonly routines: List<Verified>, pub readonly sizes: Sizes }
+  claim @routines.last()?.network.hand_size == @sizes.most()
 
 // What would be printed is too large to read back, and only a note can make it so.
 pub type NoteTooLong {}
@@ -23,7 +24,10 @@ pub fn load(file: cli.File) -> Loaded {
       path == file.path()
         and routine.read(text) returns contents
         and result.routines.map(verified => verified.network) == contents.networks()
-        and result.fewest_tiles == if contents is :single(network) { network.hand_size } else { 0 }
+        and match contents {
+          :single(network) => result.sizes == :exactly(network.hand_size)
+          :bundle(networks) => result.sizes is :up_to(size) and size == networks.size + 1
+        }
     }
   }
 
@@ -38,11 +42,11 @@ fn verify_all(contents: routine.Contents) -> Loaded {
   match contents {
     :single(network) => Loaded {
       routines: [zero_one.verify(network)],
-      fewest_tiles: network.hand_size,
+      sizes: :exactly(network.hand_size),
     }
     :bundle(networks) => Loaded {
       routines: networks.map(network => zero_one.verify(network)),
-      fewest_tiles: 0,
+      sizes: :up_to(networks[networks.size - 1].hand_size),
     }
   }
 }
