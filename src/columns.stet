@@ -12,6 +12,9 @@ pub type Row = [Tile; column_count]
 // Each column is a hand. Rows past the end of the hands are left alone.
 pub type Columns = [Row; max_hand_size]
 
+// How many tiles the hand in each column has.
+pub type Counts = [TileCount; column_count]
+
 pub fn empty() -> Columns { [[0; column_count]; max_hand_size] }
 
 pub fn hand_in(columns: Columns, column: Column, hand_size: TileCount) -> List<Tile> {

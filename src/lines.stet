@@ -6,31 +6,25 @@ part proofs/lines
 
 import masks
 import cpu/simd512
-import ./columns { Column, Columns, column_count, hand_in }
-import ./hands { Sizes, is_allowed, is_hand, is_tile, line_for, spaced, tile_of, tiles_in }
+import ./columns { Column, Columns, Counts, column_count, hand_in }
+import ./hand_printer { lines_for }
+import ./hands { Sizes, is_allowed, is_hand, is_tile, line_for, tile_of, tiles_in }
 import ./network { HandSize, Tile, TileCount, max_hand_size }
 import ./sorting { is_padded, padding }
 import ./zero_one { Verified }
 
-// The longest line that's printed has three digits and a separator for each tile.
-const window_size = 4 * max_hand_size
+// A usual line is read through a window, which has a byte for each bit of a mask.
+const window_size = 64
 
 // A tile that starts at the end of a window has two more digits after it.
 const window_reach = window_size + 2
 
-// A tile's digits and then a space, with the first byte lowest.
-data Spelling { bytes: u32, size: u32 where it <= 4 }
-
 // What a digit is worth in those places. Hundreds that don't fit in a tile are never used.
 const tens: [u8; 16] = [0, 10, 20, 30, 40, 50, 60, 70, 80, 90, 0, 0, 0, 0, 0, 0]
 const hundreds: [u8; 16] = [0, 100, 200, 0, 0, 0, 0, 0, 0, 0, 0, 0, 0, 0, 0, 0]
-const spellings: [Spelling; 256] = make_spellings()
 
 // The hands take up `size` bytes. If it's `stopped`, the line after them isn't a hand.
 pub data Sorted { hands: Size, size: Size, stopped: Bool }
-
-// How many tiles the hand in each column has.
-type Counts = [TileCount; column_count]
 
 // A line takes `size` bytes with its newline.
 data Line { size: Size, tile_count: TileCount }
@@ -46,7 +40,7 @@ pub fn sort(verified: Verified, sizes: Sizes, edit text: [u8]) -> Sorted {
   spec given = text
   spec all = given.parts('\n')
   var tiles = columns.empty(), counts: Counts = [0; column_count]
-  var printed = [u8(0); column_count * window_size]
+  var printed = [u8(0); hand_printer.max_printed_size]
   var read_to: Size = 0, written_to: Size = 0, hand_count: Size = 0
   loop {
     // The output never overtakes the input, so what's still to be read is as it was given.
@@ -63,7 +57,7 @@ pub fn sort(verified: Verified, sizes: Sizes, edit text: [u8]) -> Sorted {
     spec dealt = tiles
     prove batch == text[read_to..].parts('\n')[..count]
     sorting.sort_columns(verified, edit tiles)
-    size = print_hands(tiles, counts, count, edit printed)
+    size = hand_printer.print_hands(tiles, counts, count, edit printed)
     prove every column in 0..count {
       hand_in(tiles, column, counts[column]) == tiles_in(batch[column]).sorted()
     } by {
@@ -306,78 +300,6 @@ fn read_any_line(text: [u8], sizes: Sizes, column: Column, edit tiles: Columns) 
   Line { size: end + 1, tile_count }
 }
 
-// Prints the first `count` columns, and returns the number of bytes.
-simd fn print_hands(
-  tiles: Columns,
-  counts: Counts,
-  count: Size,
-  edit printed: [u8; column_count * window_size],
-) -> Size {
-  require count <= column_count
-  claim result <= printed.size and printed[..result] == lines_for(tiles, counts, count)
-
-  var at: Size = 0
-  for column in 0..count {
-    // No line is longer than a window, so there's always room for the next.
-    invariant at <= column * window_size and printed[..at] == lines_for(tiles, counts, column)
-
-    at += print_hand(tiles, column, counts[column], edit printed[at..at + window_size])
-  }
-
-  at
-}
-
-// Returns the size of the line. What follows it is overwritten too.
-inline fn print_hand(
-  tiles: Columns,
-  column: Column,
-  hand_size: TileCount,
-  edit line: [u8],
-) -> Size {
-  require line.size == window_size
-  claim result <= window_size and line[..result] == line_for(hand_in(tiles, column, hand_size))
-
-  spec hand = hand_in(tiles, column, hand_size)
-  var size = 0
-  for wire in 0..max_hand_size {
-    invariant min(wire, hand_size) <= size <= 4 * wire
-    invariant line[..size] == spaced(hand[..min(wire, hand_size)])
-
-    if wire < hand_size { size += print_tile(tiles[wire][column], size, edit line) }
-  }
-
-  // The newline takes the place of the last space, if there is one.
-  end = max(size - 1, 0)
-  line[end] = '\n'
-  end + 1
-}
-
-inline fn print_tile(tile: Tile, at: Size, edit line: [u8]) -> Size {
-  require at + 4 <= line.size
-  claim 1 <= result <= 4 and line[..at + result] == (old line)[..at] + decimal(tile) + [' ']
-
-  spelling = spellings[tile]
-  line.store_le32(at, spelling.bytes)
-  Size(spelling.size)
-}
-
-fn make_spellings() -> [Spelling; 256] {
-  claim every tile in 0..256 { spells(result[tile], tile) }
-
-  var all = [Spelling { bytes: 0, size: 0 }; 256]
-  for tile in 0..256 { all[tile] = spelling_of(Tile(tile)) }
-  all
-}
-
-fn spelling_of(tile: Tile) -> Spelling {
-  claim spells(result, tile)
-
-  text = "{tile} "
-  var bytes = [u8(0); 4]
-  bytes[..text.size].copy_from(text)
-  Spelling { bytes: bytes.load_le32(0), size: u32(text.size) }
-}
-
 // What `sort` has to make of a text. It prints each line's own tiles in order, one line for one,
 // and stops only where it has to.
 pub spec fn is_outcome(sorted: Sorted, output: [u8], text: [u8], sizes: Sizes) -> Bool {
@@ -420,19 +342,6 @@ spec fn has_read(
     and every column in 0..count {
       holds_line(tiles, column, counts[column], sizes.most(), all[column])
     }
-}
-
-spec fn spells(spelling: Spelling, tile: Int) -> Bool {
-  require tile >= 0
-
-  spelling.bytes.le_bytes()[..spelling.size] == decimal(tile) + [' ']
-}
-
-spec fn lines_for(tiles: Columns, counts: Counts, count: Int) -> List<u8> {
-  require 0 <= count <= column_count
-
-  if count == 0 { return [] }
-  lines_for(tiles, counts, count - 1) + line_for(hand_in(tiles, count - 1, counts[count - 1]))
 }
 
 // This is the text's first line, and it's the hand that's in the column.
