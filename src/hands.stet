@@ -83,6 +83,15 @@ pub spec fn is_allowed(line: [u8], sizes: Sizes) -> Bool {
   }
 }
 
+pub spec fn are_hands(lines: [List<u8>], sizes: Sizes) -> Bool {
+  every line in lines { is_allowed(line, sizes) }
+}
+
+// The last of a text's parts is what follows its last newline.
+pub spec fn stops_at(parts: [List<u8>], at: Int, sizes: Sizes) -> Bool {
+  0 <= at < parts.size and (at == parts.size - 1 or not is_allowed(parts[at], sizes))
+}
+
 pub spec fn tiles_in(line: [u8]) -> List<Tile> { line.word_list().map(word => tile_of(word)) }
 
 // Each tile in decimal, with a space after it.

@@ -1,4 +1,5 @@
 import sim
+import ./network { HandSize, Tile, TileCount }
 import ./standard
 
 // The plain version reads, sorts and prints one line at a time, with no network and no padding.

@@ -1,5 +1,5 @@
 // Why the fast reader's masks and numbers are the words of a line.
-part of lines
+part of hand_reader
 
 // The digits at the start of these three bytes make this number, in exact arithmetic.
 spec fn is_number(a: u8, b: u8, c: u8, number: u8, overflows: Bool) -> Bool {
@@ -73,21 +73,4 @@ proof fn earlier_hands_stay(
   require has_read(text, count, size, sizes, before, counts),
     keeps_other_columns(tiles, before, count)
   claim has_read(text, count, size, sizes, tiles, counts)
-}
-
-// Sorted columns print as their lines should, and in no more room than those took.
-proof fn prints_sorted_lines(tiles: Columns, counts: Counts, batch: [List<u8>], sizes: Sizes) {
-  require batch.size <= column_count, are_hands(batch, sizes)
-  require every column in 0..batch.size {
-    hand_in(tiles, column, counts[column]) == tiles_in(batch[column]).sorted()
-  }
-
-  claim lines_for(tiles, counts, batch.size) == sorted_lines(batch)
-  claim sorted_lines(batch).size <= batch.sum(line => line.size + 1)
-  decreases batch.size
-
-  if batch.last() is some(last) {
-    prints_sorted_lines(tiles, counts, batch[..batch.size - 1], sizes)
-    hands.never_printed_longer(last, hand_in(tiles, batch.size - 1, counts[batch.size - 1]))
-  }
 }
