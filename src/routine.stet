@@ -158,14 +158,19 @@ fn chooser_lines(size: HandSize) -> List<Text> {
 pub fn read(text: Str) -> Contents {
   claim if succeeds and result is :bundle(networks) { has_every_size(networks) }
 
-  var lines = Lines { all: text.lines() }
-  guard_size = read_opening(edit lines)
-  first = read_routine(edit lines, guard_size)
-  following = lines.next() else return :single(first)
-  if guard_size is none { fail lines.malformed(:end(:unguarded)) }
+  var lines = Lines.new(text)
+  if lines.current() == min_macro(:unguarded) {
+    only = read_unguarded(edit lines)
+    lines.expect_end(:unguarded)
+    return :single(only)
+  }
+
+  hand_size = parse_guard_start(lines.current()) else fail lines.malformed(:start)
+  first = read_guarded(edit lines, hand_size)
+  following = lines.current() else return :single(first)
   if not suggests_bundle(following) { fail lines.malformed(:end(:guarded)) }
-  if first.hand_size != smallest_in_bundle { fail lines.malformed(:end_of_only_routine) }
-  :bundle(read_bundle(edit lines, first, following))
+  if hand_size != smallest_in_bundle { fail lines.malformed(:end_of_only_routine) }
+  :bundle(read_bundle(edit lines, first))
 }
 
 // Any other line after a file's first routine is reported as stray code.
@@ -173,76 +178,77 @@ fn suggests_bundle(line: Str) -> Bool {
   line.starts_with("#ifndef SORTNET_HAND_") or line == min_macro(:unguarded)
 }
 
-// Reads the rest of a bundle, given its first routine and the line after that.
-fn read_bundle(edit lines: Lines, take first: Network, following: Str) -> List<Network> {
+// Reads the rest of a bundle, given its first routine.
+fn read_bundle(edit lines: Lines, take first: Network) -> List<Network> {
   require first.hand_size == smallest_in_bundle
   claim if succeeds { has_every_size(result) }
 
-  var size: HandSize = first.hand_size, networks: List<Network> = [first], line: Str? = following
-  while size < max_hand_size and line == guard_start(size + 1) {
+  var size: HandSize = first.hand_size, networks: List<Network> = [first]
+  while size < max_hand_size and lines.current() == guard_start(size + 1) {
     // So far there's a routine for each size from 2 to `size`.
     invariant size == networks.size + 1 and has_every_size(networks)
 
     size += 1
-    networks.push(read_routine(edit lines, size))
-    line = lines.next()
+    networks.push(read_guarded(edit lines, size))
   }
 
-  if line != chooser_start(size) { fail lines.malformed(:more_after(size)) }
-  for indented in chooser_lines(size) {
-    expected = indented.trim()
-    if lines.next() != expected { fail lines.malformed(:chooser_line(expected)) }
-  }
-
-  if lines.next() is not none { fail lines.malformed(:end(:guarded)) }
+  lines.expect_line(chooser_start(size), :more_after(size))
+  for line in chooser_lines(size) { lines.expect_line(line.trim(), :chooser_line(line.trim())) }
+  lines.expect_end(:guarded)
   networks
 }
 
-// Reads a routine from its second line on.
-fn read_routine(edit lines: Lines, guard_size: HandSize?) -> Network {
-  claim if succeeds and guard_size is some(size) { result.hand_size == size }
+fn read_guarded(edit lines: Lines, hand_size: HandSize) -> Network {
+  claim if succeeds { result.hand_size == hand_size }
 
-  if guard_size is some(size) {
-    if lines.next() != guard_definition(size) { fail lines.malformed(:guard_definition(size)) }
-    if lines.next() != min_macro(:guarded) { fail lines.malformed(:min_macro(:guarded)) }
-  }
+  lines.expect_line(guard_start(hand_size), :start)
+  lines.expect_line(guard_definition(hand_size), :guard_definition(hand_size))
+  read_macros(edit lines, :guarded)
+  named_size = parse_signature(lines.current()) else fail lines.malformed(:signature)
+  if named_size != hand_size { fail lines.malformed(:size_of_guard(hand_size)) }
+  network = read_function(edit lines, :guarded, hand_size)
+  lines.expect_line(guard_end, :guard_end)
+  network
+}
 
-  form: Form = if guard_size is none { :unguarded } else { :guarded }
-  if lines.next() != max_macro(form) { fail lines.malformed(:max_macro(form)) }
-  hand_size = read_signature(lines.next()) else fail lines.malformed(:signature)
-  if guard_size is some(size) and size != hand_size { fail lines.malformed(:size_of_guard(size)) }
+fn read_unguarded(edit lines: Lines) -> Network {
+  read_macros(edit lines, :unguarded)
+  hand_size = parse_signature(lines.current()) else fail lines.malformed(:signature)
+  read_function(edit lines, :unguarded, hand_size)
+}
 
+fn read_macros(edit lines: Lines, form: Form) {
+  lines.expect_line(min_macro(form), :min_macro(form))
+  lines.expect_line(max_macro(form), :max_macro(form))
+}
+
+fn read_function(edit lines: Lines, form: Form, hand_size: HandSize) -> Network {
+  claim if succeeds { result.hand_size == hand_size }
+
+  lines.expect_line(signature_line(hand_size), :signature)
   var comparators = List<Comparator>()
-  loop {
-    line = lines.next()
-    if line == "}" { break }
-    comparators.push(read_step(line, form, hand_size) else fail lines.malformed(:step(form)))
+  while lines.current() != "}" {
+    step = parse_step(lines.current(), form, hand_size) else fail lines.malformed(:step(form))
+    comparators.push(step)
+    lines.advance()
   }
 
-  if form is :guarded and lines.next() != guard_end { fail lines.malformed(:guard_end) }
+  lines.advance()
   Network { hand_size, comparators }
 }
 
-// Reads a file's first line. Returns the size in the guard, if there is one.
-fn read_opening(edit lines: Lines) -> HandSize? {
-  first = lines.next()
-  if first == min_macro(:unguarded) { return none }
-
-  read_guard_start(first) else fail lines.malformed(:start)
-}
-
-fn read_guard_start(line: Str?) -> HandSize? {
+fn parse_guard_start(line: Str?) -> HandSize? {
   digits = try (try line).cut_last('_').1
   hand_size = try HandSize.of(try digits.to_int())
   if line == guard_start(hand_size) { hand_size } else { none }
 }
 
-fn read_signature(line: Str?) -> HandSize? {
+fn parse_signature(line: Str?) -> HandSize? {
   hand_size = try HandSize.of(try number_between(try line, '_', '('))
   if line == signature_line(hand_size) { hand_size } else { none }
 }
 
-fn read_step(line: Str?, form: Form, hand_size: HandSize) -> Comparator? {
+fn parse_step(line: Str?, form: Form, hand_size: HandSize) -> Comparator? {
   claim if result is some(comparator) { comparator.high < hand_size }
 
   (first, rest) = (try line).cut(',')
@@ -260,20 +266,39 @@ fn number_between(text: Str, open: u8, close: u8) -> Int? {
   (try text.cut(close).0.cut_last(open).1).to_int()
 }
 
-// line_number is that of the line that was last returned, counting from 1.
-type Lines { all: List<Str>, line_number: Size = 0 }
+// A place in a file. `at` is the index of a line of code, or the number of lines at the end.
+type Lines { all: List<Str>, at: Size = 0 }
 
-// Returns the next line of code, without the space around it.
-fn Lines.next(edit self) -> Str? {
-  loop {
-    @line_number += 1
-    line = (try @all.get(@line_number - 1)).trim()
-    if not line.is_empty() and not is_comment(line) { return line }
-  }
+fn Lines.new(text: Str) -> Lines {
+  var lines = Lines { all: text.lines() }
+  lines.skip_to_code()
+  lines
+}
+
+// Returns the line without the space around it, or none at the end.
+fn Lines.current(self) -> Str? { (try @all.get(@at)).trim() }
+
+fn Lines.advance(edit self) {
+  @at += 1
+  @skip_to_code()
+}
+
+fn Lines.skip_to_code(edit self) {
+  while @current() is some(line) and (line.is_empty() or is_comment(line)) { @at += 1 }
+}
+
+// Moves past the current line, which has to be this one.
+fn Lines.expect_line(edit self, line: Str, expected: Expected) {
+  if @current() != line { fail @malformed(expected) }
+  @advance()
+}
+
+fn Lines.expect_end(self, form: Form) {
+  if @current() is not none { fail @malformed(:end(form)) }
 }
 
 fn Lines.malformed(self, expected: Expected) -> Malformed {
-  Malformed { line_number: @line_number, expected }
+  Malformed { line_number: @at + 1, expected }
 }
 
 fn is_comment(line: Str) -> Bool {
