@@ -6,6 +6,7 @@
 import random { Rng }
 import ./columns { Columns, column_count }
 import ./network { HandSize, Tile, max_hand_size }
+import ./xoshiro
 
 // A tile is 16 times its color plus its rank, so hands sort by color, and then by rank.
 const colors = 4
@@ -55,6 +56,9 @@ pub fn Tables.new(hand_size: HandSize, rngs: [Rng]) -> Tables {
 // parts of the processor. `Rng.below` multiplies a 64-bit draw by its bound, and this uses just the
 // draw's upper half. If a product is so near a whole number that the lower half could matter, the
 // hand is picked again by `Rng` itself.
+//
+// `Generators.guess_below` plays the same trick, but tests each draw against its own seat's bound.
+// For speed, this has its own form, with one margin, `doubt`, and one test for a whole hand.
 pub simd fn Tables.deal(edit self, edit hands: Columns) {
   for first_column in 0..column_count by table_count {
     var a = @generators[0], b = @generators[1], c = @generators[2], d = @generators[3]
@@ -65,18 +69,10 @@ pub simd fn Tables.deal(edit self, edit hands: Columns) {
       tiles_left = u32(set_size - position)
       offset = (u64(position) << 32) + doubt
       for k in 0..table_count {
-        rotated = (b[k] +% (b[k] <<% 2)).rotate_left(7)
-        scaled = ((rotated +% (rotated <<% 3)) >> 32) * u64(tiles_left) + offset
+        scaled = (xoshiro.draw(b[k]) >> 32) * u64(tiles_left) + offset
         @picks[position][k] = scaled >> 32
         least_fraction[k] = min(least_fraction[k], scaled & 0xffff_ffff)
-
-        shifted = b[k] <<% 17
-        c[k] ^= a[k]
-        d[k] ^= b[k]
-        b[k] ^= c[k]
-        a[k] ^= d[k]
-        c[k] ^= shifted
-        d[k] = d[k].rotate_left(45)
+        xoshiro.advance(edit a[k], edit b[k], edit c[k], edit d[k])
       }
     }
 

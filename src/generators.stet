@@ -2,6 +2,7 @@
 // all at once. Each gives exactly the numbers that it would as an Rng.
 import random { Rng }
 import ./seats { Seat, Smalls, Words, seat_count, seats_where, smalls }
+import ./xoshiro
 
 // Every number up to 120, which is how many pairs 16 wires have, divides one of these. They're far
 // below 2^64, so few draws are suspected for nothing.
@@ -62,6 +63,9 @@ pub fn Generators.below(edit self, bounds: Smalls) -> Smalls {
 // A faster `below`. `Rng.below` multiplies a draw by its bound, and this uses just the draw's upper
 // half. If a product is so near a whole number that the lower half could matter, this sets a bit of
 // `doubts`, and then neither its answer nor the generators can be used.
+//
+// `Tables.deal` in dealing.stet has its own form of this trick, for speed. Its bound is the same in
+// every lane and never 0, so it can test a whole hand's draws at once.
 pub inline fn Generators.guess_below(edit self, bounds: Smalls, edit doubts: u64) -> Smalls {
   claim are_below(result, bounds)
 
@@ -102,10 +106,7 @@ inline fn may_be_rejected(draw: u64) -> Bool {
 // Returns each seat's next 64 bits, without using them up.
 inline fn Generators.peek(self) -> Words {
   var draws = [u64(0); seat_count]
-  for seat in 0..seat_count {
-    rotated = (@state[1][seat] +% (@state[1][seat] <<% 2)).rotate_left(7)
-    draws[seat] = rotated +% (rotated <<% 3)
-  }
+  for seat in 0..seat_count { draws[seat] = xoshiro.draw(@state[1][seat]) }
 
   draws
 }
@@ -113,12 +114,13 @@ inline fn Generators.peek(self) -> Words {
 // Uses up one draw for each seat that's chosen.
 pub inline fn Generators.advance(edit self, is_chosen: fn(Seat) -> Bool) {
   for seat in 0..seat_count {
-    (a, b, c, d) = (@state[0][seat], @state[1][seat], @state[2][seat], @state[3][seat])
+    var a = @state[0][seat], b = @state[1][seat], c = @state[2][seat], d = @state[3][seat]
+    xoshiro.advance(edit a, edit b, edit c, edit d)
     chosen = is_chosen(seat)
-    @state[0][seat] = if chosen { a ^ (d ^ b) } else { a }
-    @state[1][seat] = if chosen { b ^ c ^ a } else { b }
-    @state[2][seat] = if chosen { c ^ a ^ (b <<% 17) } else { c }
-    @state[3][seat] = if chosen { (d ^ b).rotate_left(45) } else { d }
+    @state[0][seat] = if chosen { a } else { @state[0][seat] }
+    @state[1][seat] = if chosen { b } else { @state[1][seat] }
+    @state[2][seat] = if chosen { c } else { @state[2][seat] }
+    @state[3][seat] = if chosen { d } else { @state[3][seat] }
   }
 }
 
