@@ -22,6 +22,12 @@ pub type Offset = u8 where it <= words_per_row * (max_hand_size - 1)
 // A set of wires, in which a wire's bit is at its offset.
 pub type Wires = u64
 
+// This has the bit at each wire's offset, which is every fourth.
+const all_wires: Wires = 0x1111_1111_1111_1111
+
+// This many words fill the widest vector, so they're compared in one instruction.
+const words_per_vector = 8
+
 // Most failures are within this many neighboring wires.
 const window_size = 6
 
@@ -81,18 +87,20 @@ pub inline fn apply(edit rows: Rows, low: Offset, high: Offset, bit: u64, edit s
 
 // Returns the wires on which some pattern has the wrong tile.
 pub inline fn misplaced(rows: Rows, sorted: Rows) -> Wires {
-  var words: u64 = 0
-  for at in 0..8 {
-    var eight: u64 = 0
-    for k in 0..8 {
-      eight |= if rows[8 * at + k] != sorted[8 * at + k] { u64(1) << k } else { 0 }
+  var wrong_words: u64 = 0
+  for vector in 0..rows.size / words_per_vector {
+    first = words_per_vector * vector
+    var wrong: u64 = 0
+    for k in 0..words_per_vector {
+      wrong |= if rows[first + k] != sorted[first + k] { u64(1) << k } else { 0 }
     }
 
-    words |= eight << (8 * at)
+    wrong_words |= wrong << first
   }
 
-  halves = words | (words >> 1)
-  (halves | (halves >> 2)) & 0x1111_1111_1111_1111
+  // The bits for a row's four words are folded into the first, which is at the wire's offset.
+  halves = wrong_words | (wrong_words >> 1)
+  (halves | (halves >> 2)) & all_wires
 }
 
 // Brings one wire of a set of misplaced ones up to date.
@@ -140,7 +148,7 @@ inline fn list_if_inverted(
   (a, b) = (row_at(rows, offset_of(low)), row_at(rows, offset_of(high)))
   var both: Row = [0; words_per_row]
   for k in 0..words_per_row { both[k] = a[k] & b[k] }
-  pairs[count] = low + 16 * high
+  pairs[count] = tails.step_of(low, high)
   count += Int(not is_same(both, a))
 }
 

@@ -4,8 +4,10 @@ import ./network { Comparator, Wire, max_hand_size }
 
 pub const max_tail_size = 64
 
-// No tail of a search's gets longer than this, even while it's being mended. Callers of
-// `Candidates.complete` have to prove that.
+// No tail of a search's gets longer than this, even while it's being mended. In team.stet, a round
+// starts with at most `longest_start`, which is 45, and can go uphill by 1. A candidate has at most
+// 2 more than that, whether from its two mutations or from `mending_slack`. Callers of
+// `Candidates.complete` have to prove the bound, so raising one of those fails the proof.
 pub const longest_candidate = 48
 
 // A comparator, with its low wire in the low four bits. 0 joins a wire to itself, which does
@@ -20,10 +22,13 @@ pub const empty: Tail = [0; max_tail_size]
 // For each step, what every wire is called once the step's two have traded names.
 const exchanges: [[Wire; max_hand_size]; 256] = make_exchanges()
 
+// Packs two wires in the order given, so the step is upside down if `low` is the higher.
+pub inline fn step_of(low: Wire, high: Wire) -> Step { low | (high << 4) }
+
 pub inline fn step_between(a: Wire, b: Wire) -> Step {
   claim joins_two_wires(result) == (a != b)
 
-  min(a, b) | (max(a, b) << 4)
+  step_of(min(a, b), max(a, b))
 }
 
 // Joins a wire to the one that's numbered `other` among the rest.
@@ -138,7 +143,7 @@ pub inline fn swap_wires(edit tail: Tail, from: u8, pair: Step) -> Int {
     // Different wires keep different names, so a comparator stays one.
     prove (low != high) == joins_two_wires(steps[k])
     is_changed = (u8(k) >= from) & (steps[k] != 0)
-    tail[k] = if is_changed { low | (high << 4) } else { steps[k] }
+    tail[k] = if is_changed { step_of(low, high) } else { steps[k] }
     upside_down |= if is_changed & (low > high) { u64(1) << k } else { 0 }
   }
 

@@ -27,6 +27,7 @@ const mending_slack = 2
 
 // A walk is at most one comparator over the standard network's 63, and its head takes at least 19
 // of those 64. So a round starts with a tail of at most this many, and can go uphill by one.
+// `tails.longest_candidate` follows from this and `mending_slack`.
 const longest_start = 45
 
 // Every comparator of `current` swaps something on some input. Its first `cut` are this round's
