@@ -24,7 +24,7 @@ pub fn hand_in(columns: Columns, column: Column, hand_size: TileCount) -> List<T
   List.filled_by(hand_size, wire => columns[wire][column])
 }
 
-// Does what `Network.run` does, to every hand.
+// Does what `reference.run` does, to every hand.
 pub simd fn run(network: Network, edit columns: Columns) {
   claim holds(columns, network.comparators, old columns, network.hand_size)
 

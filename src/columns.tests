@@ -1,6 +1,6 @@
 import random
 import ./helpers { network_of }
-import ./sorting
+import ./reference
 
 // Half of the hands have many ties.
 fn random_columns(seed: u64) -> Columns {
@@ -25,7 +25,7 @@ test "a network does to each column what it does to one hand" (
   run(network, edit columns)
   for column in 0..column_count {
     var hand = hand_in(dealt, column, hand_size)
-    network.run(edit hand)
+    reference.run(network, edit hand)
     expect hand_in(columns, column, hand_size) == hand
     expect ((differences(dealt, columns, hand_size) >> column) & 1)
       == u64(hand != hand_in(dealt, column, hand_size))
@@ -41,7 +41,7 @@ test "insertion sort does to each column what it does to one hand" (
   insertion_sort(edit columns, hand_size)
   for column in 0..column_count {
     var hand = hand_in(dealt, column, hand_size)
-    sorting.insertion_sort(edit hand)
+    reference.insertion_sort(edit hand)
     expect hand_in(columns, column, hand_size) == hand
     expect ((repeats(columns, hand_size) >> column) & 1) == u64(Set.of(hand).size < hand_size)
   }

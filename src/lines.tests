@@ -1,5 +1,6 @@
 import sim
 import ./network { HandSize, Tile, TileCount }
+import ./reference
 import ./standard
 
 // The plain version reads, sorts and prints one line at a time, with no network and no padding.
@@ -8,7 +9,7 @@ fn plain_sort(sizes: Sizes, text: Str) -> (Text, Sorted) {
   while rest.cut('\n') is (line, some(after))
       and hands.parse(line, edit hand) is some(size)
       and (sizes is :up_to(_) or size == hand.size) {
-    sorting.insertion_sort(edit hand[..size])
+    reference.insertion_sort(edit hand[..size])
     hands.format(hand[..size], edit output)
     output.push('\n')
     (count, rest) = (count + 1, after)

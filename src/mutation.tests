@@ -1,6 +1,7 @@
 import ./helpers { network_of, rng_about_to_draw }
 import ./network { Network }
 import ./plain
+import ./reference
 
 type TwoOrMore = Int where 2 <= it <= 16
 
@@ -75,8 +76,8 @@ test "shuffling layers doesn't change what a network does" (
   original = network_of(hand_size, pairs)
   var rng = random.new(seed), expected = copy tiles[..hand_size], hand = copy tiles[..hand_size]
   shuffled = Network { hand_size, comparators: shuffle_layers(original.comparators, edit rng) }
-  original.run(edit expected)
-  shuffled.run(edit hand)
+  reference.run(original, edit expected)
+  reference.run(shuffled, edit hand)
   expect hand == expected and shuffled.comparators.size == original.comparators.size
 }
 

@@ -27,18 +27,6 @@ pub fn Comparator.between(a: Wire, b: Wire) -> Comparator {
   Comparator { low: min(a, b), high: max(a, b) }
 }
 
-pub fn Network.run(self, edit hand: [Tile]) {
-  require hand.size == @hand_size
-  claim is_permutation(hand, old hand)
-  claim every wire in 0..@hand_size { hand[wire] == tile_after(@comparators, old hand, wire) }
-
-  for comparator in @comparators {
-    (a, b) = (hand[comparator.low], hand[comparator.high])
-    hand[comparator.low] = min(a, b)
-    hand[comparator.high] = max(a, b)
-  }
-}
-
 // The meaning of a network: the tile that ends up on a wire.
 pub spec fn tile_after(comparators: [Comparator], hand: [Tile], wire: Int) -> Tile {
   last = comparators.last() else return hand.get(wire) else 0

@@ -3,6 +3,7 @@ import ./helpers { network_of }
 import ./mutation
 import ./network { Network }
 import ./plain
+import ./reference
 import ./standard
 
 // Running every input is slow, so these hands are kept small.
@@ -13,7 +14,7 @@ fn outputs_of_every_input(network: Network) -> List<Pattern> {
   var outputs = Set<Pattern>()
   for input in 0..1 << network.hand_size {
     var hand = List.filled_by(network.hand_size, wire => u8((input >> wire) & 1)), output = u16(0)
-    network.run(edit hand)
+    reference.run(network, edit hand)
     for wire, tile in hand { output |= u16(tile) << wire }
     outputs.add(output)
   }

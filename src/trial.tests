@@ -1,6 +1,6 @@
 import ./helpers { network_of, plain_deal }
 import ./network { HandSize }
-import ./sorting
+import ./reference
 import ./standard
 
 // The plain version deals and sorts one hand at a time.
@@ -12,8 +12,8 @@ fn plain_compare(network: Network, hand_count: HandCount, seed: u64) -> Tally {
     for _ in 0..min(hand_count - run * hands_per_run, hands_per_run) {
       plain_deal(edit pool, size, edit rng)
       var by_network = copy pool[..size], by_insertion = copy pool[..size]
-      network.run(edit by_network)
-      sorting.insertion_sort(edit by_insertion)
+      reference.run(network, edit by_network)
+      reference.insertion_sort(edit by_insertion)
       if by_network != by_insertion { fail Mismatch { hand: pool[..size] } }
 
       has_duplicates = by_network.chunks_by(tile => tile).size < size

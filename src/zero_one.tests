@@ -1,11 +1,12 @@
 import ./helpers { network_of }
+import ./reference
 import ./standard
 
 // The plain version runs one hand at a time.
 fn plain_first_failure(network: Network) -> Input? {
   for input in 0..1 << network.hand_size {
     var hand = List.filled_by(network.hand_size, wire => u8((input >> wire) & 1))
-    network.run(edit hand)
+    reference.run(network, edit hand)
     if not hand.is_sorted() { return Input(input) }
   }
 
