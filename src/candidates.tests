@@ -1,16 +1,11 @@
 import random { Rng }
-import ./helpers { network_of, rng_about_to_draw }
+import ./helpers { Pairs, SmallHand, network_of, rng_about_to_draw }
 import ./network { Comparator, Network }
 import ./outputs { Outputs }
 import ./seats { Small }
 import ./plain
 import ./standard
 import ./zero_one
-
-// The plain versions run every input, so their hands are kept small enough to be quick. Ten tiles
-// can still fill four batches.
-type SmallHand = Int where 1 <= it <= 10
-type Pairs = List<(u8, u8)> where it.size <= 40
 
 // Mending takes at most 45 comparators for ten tiles, which leaves room for this many.
 type FewPairs = List<(u8, u8)> where it.size <= 19

@@ -2,6 +2,16 @@
 import random { Rng }
 import ./network { Comparator, HandSize, Network, Tile, Wire }
 
+// The plain versions run every input, so their hands are kept small enough to be quick. Ten tiles
+// can still fill four batches.
+pub type SmallHand = Int where 1 <= it <= 10
+
+// A hand that has a pair of wires to compare.
+pub type TwoOrMore = Int where 2 <= it <= 16
+
+// Numbers for `network_of`, few enough that a tail of them has room to grow.
+pub type Pairs = List<(u8, u8)> where it.size <= 40
+
 // The standard network for three tiles, in each form of routine.
 pub const guarded_three = """
   // Three tiles.

@@ -1,11 +1,7 @@
-import ./helpers { network_of, rng_about_to_draw }
+import ./helpers { Pairs, TwoOrMore, network_of, rng_about_to_draw }
 import ./network { Network }
 import ./plain
 import ./reference
-
-type TwoOrMore = Int where 2 <= it <= 16
-
-type Pairs = List<(u8, u8)> where it.size <= 40
 
 fn unpacked(tail: Tail) -> List<Comparator> {
   var comparators = List<Comparator>()

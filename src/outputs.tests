@@ -1,14 +1,10 @@
 import random
-import ./helpers { network_of }
+import ./helpers { Pairs, SmallHand, network_of }
 import ./mutation
 import ./network { Network }
 import ./plain
 import ./reference
 import ./standard
-
-// Running every input is slow, so these hands are kept small.
-type SmallHand = Int where 1 <= it <= 10
-type Pairs = List<(u8, u8)> where it.size <= 40
 
 fn outputs_of_every_input(network: Network) -> List<Pattern> {
   var outputs = Set<Pattern>()

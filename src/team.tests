@@ -1,7 +1,6 @@
+import ./helpers { TwoOrMore }
 import ./plain
 import ./standard
-
-type TwoOrMore = Int where 2 <= it <= 16
 
 fn expect_same_as_plain(hand_size: TwoOrMore, budgets: [Int], seed: u64) {
   start = standard.pairwise(hand_size)
