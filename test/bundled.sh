@@ -2,10 +2,8 @@
 # Runs each command with the largest bundle, at its real size.
 set -eu
 
-if ! env time -f %M true 2> /dev/null; then
-  echo "there's no GNU time to measure memory with" > "$SKIP_FILE"
-  exit 0
-fi
+. "$(dirname "$0")/common.sh"
+need_gnu_time
 
 # With the default options, a bundle's answers are those of its routines, one after another.
 for size in $(seq 2 16); do

@@ -2,10 +2,8 @@
 # Compiles the chooser of each size, and calls it with hands of every size, and with wrong sizes.
 set -eu
 
-if ! command -v cc > /dev/null; then
-  echo "there's no C compiler" > "$SKIP_FILE"
-  exit 0
-fi
+. "$(dirname "$0")/common.sh"
+need_compilers cc
 
 cat > compare.c <<'END'
 #include <limits.h>
@@ -14,15 +12,7 @@ cat > compare.c <<'END'
 #include <sys/mman.h>
 #include <unistd.h>
 #include "bundle.h"
-
-static void insertion_sort(unsigned char *h, int n) {
-  for (int next = 1; next < n; next++) {
-    unsigned char tile = h[next];
-    int at = next;
-    for (; at > 0 && h[at - 1] > tile; at--) h[at] = h[at - 1];
-    h[at] = tile;
-  }
-}
+#include "insertion_sort.h"
 
 // Tries every zero-one input, and then random hands, half of them with many ties.
 static int sorts_at(unsigned char *hand, int n) {
@@ -56,7 +46,7 @@ END
 for size in $(seq 2 16); do
   "$PROGRAM" bundle "$size" --budget 1000 --seed "$size" > bundle.h 2> /dev/null
   for level in -O0 -O2; do
-    cc $level -DSIZE="$size" -DCHOOSER="sort_hand_up_to_$size" compare.c -o compare
+    cc $level -I "$test_folder" -DSIZE="$size" -DCHOOSER="sort_hand_up_to_$size" compare.c -o compare
     ./compare
   done
 done

@@ -2,10 +2,8 @@
 # Has a C compiler read the routines, as a simulator's would, and tests the code that it makes.
 set -eu
 
-if ! command -v cc > /dev/null || ! command -v c++ > /dev/null; then
-  echo "it needs compilers for C and C++" > "$SKIP_FILE"
-  exit 0
-fi
+. "$(dirname "$0")/common.sh"
+need_compilers cc c++
 
 # All sixteen routines go in one file, which also shows that they can be included together.
 for size in $(seq 1 16); do
@@ -17,17 +15,9 @@ done > routines.c
 cat > compare.c <<'END'
 #include <stdlib.h>
 #include <string.h>
+#include "insertion_sort.h"
 
 void SORT(unsigned char *h);
-
-static void insertion_sort(unsigned char *h) {
-  for (int next = 1; next < SIZE; next++) {
-    unsigned char tile = h[next];
-    int at = next;
-    for (; at > 0 && h[at - 1] > tile; at--) h[at] = h[at - 1];
-    h[at] = tile;
-  }
-}
 
 // Tries every zero-one input, and then random hands, half of them with many ties. The byte after
 // the hand has to be left alone.
@@ -37,7 +27,7 @@ int main(void) {
     for (int i = 0; i < SIZE; i++) hand[i] = n < 1 << SIZE ? n >> i & 1 : rand() % (n % 2 ? 256 : 5);
     memcpy(expected, hand, sizeof hand);
     SORT(hand);
-    insertion_sort(expected);
+    insertion_sort(expected, SIZE);
     if (memcmp(hand, expected, sizeof hand) != 0) return 1;
   }
   return 0;
@@ -46,7 +36,7 @@ END
 
 cc -std=c99 -O2 -Wall -Werror -S routines.c
 for size in $(seq 1 16); do
-  cc -std=c99 -O2 -DSIZE="$size" -DSORT="sort_$size" compare.c routines.s -o compare
+  cc -std=c99 -O2 -I "$test_folder" -DSIZE="$size" -DSORT="sort_$size" compare.c routines.s -o compare
   ./compare
 done
 

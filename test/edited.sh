@@ -3,10 +3,8 @@
 # from this tool. Whatever `check` still passes has to compile, and sort.
 set -eu
 
-if ! command -v cc > /dev/null; then
-  echo "there's no C compiler" > "$SKIP_FILE"
-  exit 0
-fi
+. "$(dirname "$0")/common.sh"
+need_compilers cc
 
 cat > zero_one.c <<'END'
 #include "edited.h"
@@ -48,7 +46,7 @@ try_edit() {
 }
 
 "$PROGRAM" search 3 --budget 0 > guarded.h
-sed '/SORTNET_HAND/d; /^#endif/d; s/SORTNET_/TILE_/g' guarded.h > unguarded.h
+unguarded < guarded.h > unguarded.h
 "$PROGRAM" bundle 3 --budget 0 > bundle.h
 
 try_form() {

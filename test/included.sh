@@ -2,10 +2,8 @@
 # Includes routines and bundles in a simulator, which has to compile without a warning, and sort.
 set -eu
 
-if ! command -v cc > /dev/null || ! command -v c++ > /dev/null; then
-  echo "it needs compilers for C and C++" > "$SKIP_FILE"
-  exit 0
-fi
+. "$(dirname "$0")/common.sh"
+need_compilers cc c++
 
 for size in $(seq 1 16); do
   "$PROGRAM" search "$size" --budget 1000 > "$size.h" 2> /dev/null

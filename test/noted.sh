@@ -4,10 +4,8 @@
 set -eu
 export LC_ALL=C
 
-if ! command -v cc > /dev/null || ! command -v c++ > /dev/null; then
-  echo "it needs compilers for C and C++" > "$SKIP_FILE"
-  exit 0
-fi
+. "$(dirname "$0")/common.sh"
+need_compilers cc c++
 
 cat > twice.c <<'END'
 #include "noted.h"

@@ -2,10 +2,7 @@
 # Runs the built program, $PROGRAM, at its real size. It starts in an empty folder.
 set -eu
 
-# Turns a printed routine into the unguarded form.
-unguarded() {
-  sed '/SORTNET_HAND/d; /^#endif/d; s/SORTNET_/TILE_/g'
-}
+. "$(dirname "$0")/common.sh"
 
 # The default search matches the shortest networks known, and each routine sorts a million hands.
 size=0

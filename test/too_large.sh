@@ -2,10 +2,8 @@
 # Names huge files and pipes as the routine. Refusing one has to take only a few megabytes.
 set -eu
 
-if ! env time -f %M true 2> /dev/null; then
-  echo "there's no GNU time to measure memory with" > "$SKIP_FILE"
-  exit 0
-fi
+. "$(dirname "$0")/common.sh"
+need_gnu_time
 
 expect_refused() {
   code=0
