@@ -90,9 +90,7 @@ inline fn read_usual_line(
   starts = run_starts(digits)
   unusual = unusual_bytes(line, digits, spaces, too_large)
   tile_count = starts.count_ones()
-  if newlines == 0 or unusual != 0 or not (sizes.fewest() <= tile_count <= sizes.most()) {
-    return none
-  }
+  if newlines == 0 or unusual != 0 or not sizes.allows(tile_count) { return none }
 
   end = masks.first_set_bit(newlines)
   prove every k in 0..64 { not has_bit(unusual, k) }
@@ -245,7 +243,7 @@ fn read_any_line(text: [u8], sizes: Sizes, column: Column, edit tiles: Columns) 
   end = try text.find('\n')
   var hand = [padding; max_hand_size]
   tile_count = try hands.parse(text[..end], edit hand[..sizes.most()])
-  if tile_count < sizes.fewest() { return none }
+  if not sizes.allows(tile_count) { return none }
   for wire in 0..sizes.most() { tiles[wire][column] = hand[wire] }
   Line { size: end + 1, tile_count }
 }

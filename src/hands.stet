@@ -15,10 +15,10 @@ pub inline fn Sizes.most(self) -> HandSize {
   }
 }
 
-pub inline fn Sizes.fewest(self) -> TileCount {
+pub inline fn Sizes.allows(self, count: Int) -> Bool {
   match self {
-    :exactly(size) => size
-    :up_to(_) => 0
+    :exactly(size) => count == size
+    :up_to(size) => count <= size
   }
 }
 
