@@ -15,7 +15,7 @@ pub data Sorted { hands: Size, size: Size, stopped: Bool }
 // Overwrites the start of the text with its hands in order, as far as the first line that isn't a
 // hand or has no newline.
 pub fn sort(verified: Verified, sizes: Sizes, edit text: [u8]) -> Sorted {
-  require sizes.most() == verified.network.hand_size
+  proved require sizes.most() == verified.network.hand_size
   claim result.size <= text.size and is_outcome(result, text[..result.size], old text, sizes)
   claim never panics
   claim terminates

@@ -21,7 +21,7 @@ pub type SortedPiece {
     and lines.is_outcome(@sorted, @buffer[..@sorted.size], @given, @sizes)
 
 pub fn Piece.sort(take self, verified: Verified, sizes: Sizes) -> SortedPiece {
-  require sizes.most() == verified.network.hand_size
+  proved require sizes.most() == verified.network.hand_size
   claim result.given == (old @buffer)[..old @size] and result.sizes == sizes
 
   spec given = @buffer[..@size]

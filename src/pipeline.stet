@@ -10,7 +10,7 @@ import ./source { Source }
 import ./zero_one { Verified }
 
 pub fn sort_input(verified: Verified, sizes: Sizes) {
-  require sizes.most() == verified.network.hand_size
+  proved require sizes.most() == verified.network.hand_size
 
   // Only pieces of the input are sorted.
   claim before pieces.Piece.sort(piece, _, _) {
