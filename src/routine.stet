@@ -159,15 +159,15 @@ pub fn read(text: Str) -> Contents {
   claim if succeeds and result is :bundle(networks) { has_every_size(networks) }
 
   var lines = Lines.new(text)
-  if lines.current() == min_macro(:unguarded) {
+  if lines.current == min_macro(:unguarded) {
     only = read_unguarded(edit lines)
     lines.expect_end(:unguarded)
     return :single(only)
   }
 
-  hand_size = parse_guard_start(lines.current()) else fail lines.malformed(:start)
+  hand_size = parse_guard_start(lines.current) else fail lines.malformed(:start)
   first = read_guarded(edit lines, hand_size)
-  following = lines.current() else return :single(first)
+  following = lines.current else return :single(first)
   if not suggests_bundle(following) { fail lines.malformed(:end(:guarded)) }
   if hand_size != smallest_in_bundle { fail lines.malformed(:end_of_only_routine) }
   :bundle(read_bundle(edit lines, first))
@@ -184,7 +184,7 @@ fn read_bundle(edit lines: Lines, take first: Network) -> List<Network> {
   claim if succeeds { has_every_size(result) }
 
   var size: HandSize = first.hand_size, networks: List<Network> = [first]
-  while size < max_hand_size and lines.current() == guard_start(size + 1) {
+  while size < max_hand_size and lines.current == guard_start(size + 1) {
     // So far there's a routine for each size from 2 to `size`.
     invariant size == networks.size + 1 and has_every_size(networks)
 
@@ -204,7 +204,7 @@ fn read_guarded(edit lines: Lines, hand_size: HandSize) -> Network {
   lines.expect_line(guard_start(hand_size), :start)
   lines.expect_line(guard_definition(hand_size), :guard_definition(hand_size))
   read_macros(edit lines, :guarded)
-  named_size = parse_signature(lines.current()) else fail lines.malformed(:signature)
+  named_size = parse_signature(lines.current) else fail lines.malformed(:signature)
   if named_size != hand_size { fail lines.malformed(:size_of_guard(hand_size)) }
   network = read_function(edit lines, :guarded, hand_size)
   lines.expect_line(guard_end, :guard_end)
@@ -213,7 +213,7 @@ fn read_guarded(edit lines: Lines, hand_size: HandSize) -> Network {
 
 fn read_unguarded(edit lines: Lines) -> Network {
   read_macros(edit lines, :unguarded)
-  hand_size = parse_signature(lines.current()) else fail lines.malformed(:signature)
+  hand_size = parse_signature(lines.current) else fail lines.malformed(:signature)
   read_function(edit lines, :unguarded, hand_size)
 }
 
@@ -227,8 +227,8 @@ fn read_function(edit lines: Lines, form: Form, hand_size: HandSize) -> Network 
 
   lines.expect_line(signature_line(hand_size), :signature)
   var comparators = List<Comparator>()
-  while lines.current() != "}" {
-    step = parse_step(lines.current(), form, hand_size) else fail lines.malformed(:step(form))
+  while lines.current != "}" {
+    step = parse_step(lines.current, form, hand_size) else fail lines.malformed(:step(form))
     comparators.push(step)
     lines.advance()
   }
@@ -266,39 +266,38 @@ fn number_between(text: Str, open: u8, close: u8) -> Int? {
   (try text.cut(close).0.cut_last(open).1).to_int()
 }
 
-// A place in a file. `at` is the index of a line of code, or the number of lines at the end.
-type Lines { all: List<Str>, at: Size = 0 }
+// A place in a file. `current` is a line of code without the space around it, or none at the end,
+// and line_number counts from 1.
+type Lines { all: List<Str>, current: Str? = none, line_number: Size = 0 }
 
 fn Lines.new(text: Str) -> Lines {
   var lines = Lines { all: text.lines() }
-  lines.skip_to_code()
+  lines.advance()
   lines
 }
 
-// Returns the line without the space around it, or none at the end.
-fn Lines.current(self) -> Str? { (try @all.get(@at)).trim() }
+fn Lines.advance(edit self) { @current = @next_code() }
 
-fn Lines.advance(edit self) {
-  @at += 1
-  @skip_to_code()
-}
-
-fn Lines.skip_to_code(edit self) {
-  while @current() is some(line) and (line.is_empty() or is_comment(line)) { @at += 1 }
+fn Lines.next_code(edit self) -> Str? {
+  loop {
+    @line_number += 1
+    line = (try @all.get(@line_number - 1)).trim()
+    if not line.is_empty() and not is_comment(line) { return line }
+  }
 }
 
 // Moves past the current line, which has to be this one.
 fn Lines.expect_line(edit self, line: Str, expected: Expected) {
-  if @current() != line { fail @malformed(expected) }
+  if @current != line { fail @malformed(expected) }
   @advance()
 }
 
 fn Lines.expect_end(self, form: Form) {
-  if @current() is not none { fail @malformed(:end(form)) }
+  if @current is not none { fail @malformed(:end(form)) }
 }
 
 fn Lines.malformed(self, expected: Expected) -> Malformed {
-  Malformed { line_number: @at + 1, expected }
+  Malformed { line_number: @line_number, expected }
 }
 
 fn is_comment(line: Str) -> Bool {
